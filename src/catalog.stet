@@ -1,0 +1,93 @@
+// The user's table of masses and decay channels, as it's written. It has lines of two kinds:
+//
+//   particle NAME MASS
+//   decay PARENT FRACTION DAUGHTER DAUGHTER...
+import ./exact { Exact }
+
+// Each daughter is a position in the catalog's list of species.
+pub data Channel { fraction: Exact, daughters: List<Size> }
+
+// A kind of particle. It's stable if it has no channels.
+pub data Species { name: Text, mass: Exact, channels: List<Channel> = [] }
+
+pub type Catalog { pub readonly species: List<Species> }
+
+pub data BadLine { line_number: Int, message: Text }
+
+type Mistake { message: Text }
+
+pub fn Species.is_stable(self) -> Bool { @channels.is_empty() }
+
+pub fn Catalog.find(self, name: Str) -> Size? { @species.find_where(each => each.name == name) }
+
+// Gives the names with a space between them, as in "pi+ pi-".
+pub fn Catalog.names(self, ids: [Size]) -> Text { ids.map(id => @species[id].name).join(" ") }
+
+pub fn parse(text: Str) -> Catalog {
+  var species = List<Species>(), ids = Map<Text, Size>()
+
+  // The particles are read first, so that a decay can name one that's declared below it.
+  each_line(text, words => {
+    if words[0] == "decay" { return }
+    particle = parse_particle(words)
+    if ids.has(particle.name) {
+      fail Mistake { message: "{particle.name} is declared twice" }
+    }
+
+    ids[particle.name] = species.size
+    species.push(particle)
+  })
+
+  each_line(text, words => {
+    if words[0] != "decay" { return }
+    (parent, channel) = parse_decay(words, ids)
+    species[parent].channels.push(channel)
+  })
+
+  Catalog { species }
+}
+
+// Passes on the words of each line that has any, and adds the line's number to a mistake.
+fn each_line(text: Str, handle: fn([Str]) fails Mistake) {
+  for index, line in text.trim_prefix("\u{feff}").lines() {
+    (content, _) = line.cut('#')
+    words = content.words().list()
+    if words.is_empty() { continue }
+    handle(words) catch mistake {
+      fail BadLine { line_number: index + 1, message: mistake.message }
+    }
+  }
+}
+
+fn parse_particle(words: [Str]) -> Species {
+  if words[0] != "particle" {
+    fail Mistake { message: "expected `particle` or `decay`, but found {words[0]}" }
+  }
+
+  [_, name, mass] = words else fail Mistake { message: "expected `particle NAME MASS`" }
+  if name.char_list().any(char => char.is_unsafe_to_print()) {
+    fail Mistake { message: "a name can't have a control character" }
+  }
+
+  Species { name, mass: parse_number("mass", mass) }
+}
+
+fn parse_decay(words: [Str], ids: Map<Text, Size>) -> (Size, Channel) {
+  [_, parent, fraction, _, _, ..] = words
+    else fail Mistake { message: "expected `decay PARENT FRACTION` and two or more daughters" }
+
+  parent_id = look_up(parent, ids)
+  var channel = Channel { fraction: parse_number("fraction", fraction), daughters: [] }
+  for name in words[3..] { channel.daughters.push(look_up(name, ids)) }
+  (parent_id, channel)
+}
+
+fn look_up(name: Str, ids: Map<Text, Size>) -> Size {
+  ids.get(name) else fail Mistake { message: "{name} has no `particle` line" }
+}
+
+fn parse_number(meaning: Str, text: Str) -> Exact {
+  exact.parse(text) catch problem {
+    fail Mistake { message: "the {meaning} {text} {problem.message}" }
+  }
+}

@@ -1,0 +1,57 @@
+import tasks
+
+const pions = """
+  # A decay may come before the particles that it names.
+  decay pi0 0.988 gamma gamma
+  decay pi0 1.2e-2 e+ e- gamma  # Dalitz
+
+  particle pi0 0.135
+  particle gamma 0
+  particle e+ 0.000511
+  particle e- 0.000511
+  """
+
+test "a table is read in order, without its comments" {
+  catalog = parse(pions)
+  expect catalog.species.map(each => "{each.name} {each.mass}")
+    == ["pi0 0.135", "gamma 0", "e+ 0.000511", "e- 0.000511"]
+  expect catalog.species[0].channels.map(each => "{each.fraction} {catalog.names(each.daughters)}")
+    == ["0.988 gamma gamma", "0.012 e+ e- gamma"]
+  expect catalog.species.map(each => each.is_stable()) == [false, true, true, true]
+  expect catalog.find("e+") == 2
+  expect catalog.find("E+") is none
+}
+
+test "a table may have a byte-order mark, CR LF, tabs and Greek" {
+  expect parse("\u{feff}particle\tπ⁰\t1\r\nparticle γ 0\r\n").names([0, 1]) == "π⁰ γ"
+}
+
+fn mistake_in(line: Str) -> Text {
+  _ = parse("particle A 1\n\n{line}") catch e { return "{e.line_number}: {e.message}" }
+  "none"
+}
+
+test "each mistake is reported with its line" {
+  expect mistake_in("partical B 1") == "3: expected `particle` or `decay`, but found partical"
+  expect mistake_in("particle B") == "3: expected `particle NAME MASS`"
+  expect mistake_in("particle B 1 GeV") == "3: expected `particle NAME MASS`"
+  expect mistake_in("particle A 2") == "3: A is declared twice"
+  expect mistake_in("particle B -1") == "3: the mass -1 is negative"
+  expect mistake_in("particle \u{1b}B 1") == "3: a name can't have a control character"
+  expect mistake_in("decay A 1 A")
+    == "3: expected `decay PARENT FRACTION` and two or more daughters"
+  expect mistake_in("decay A A A A") == "3: the fraction A isn't a number"
+  expect mistake_in("decay A -0.5 A A") == "3: the fraction -0.5 is negative"
+  expect mistake_in("decay B 1 A A") == "3: B has no `particle` line"
+  expect mistake_in("decay A 1 A C") == "3: C has no `particle` line"
+}
+
+test "a damaged table is read or refused, with no panic or hang" (position: u16, new_byte: u8?) {
+  var input = copy pions.bytes
+  index = Int(position) % input.size
+  if new_byte is some(byte) { input[index] = byte } else { input.truncate(index) }
+  _ = tasks.isolated(
+    limits: tasks.Limits { cpu: :total(1s), memory: 1 << 28 },
+    () => parse(input.utf8_lossy()).species.size catch _ { 0 },
+  )
+}
