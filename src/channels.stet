@@ -1,0 +1,69 @@
+// Which of a particle's channels its mass allows, and the choice among them.
+import big { Nat }
+import random { Rng }
+import ./catalog { Catalog, Channel, Species }
+import ./exact { Exact }
+
+// The channels that a particle can decay by, as positions in its list, and the fraction of each.
+pub type Menu { pub readonly channels: List<Size>, pub readonly fractions: List<F64> }
+  claim @channels.size == @fractions.size
+
+spec fn mass_of(catalog: Catalog, id: Size) -> Int {
+  if id < catalog.species.size { catalog.species[id].mass.units.value() } else { 0 }
+}
+
+pub spec fn outweighs(catalog: Catalog, channel: Channel, parent: Species) -> Bool {
+  channel.daughters.sum(id => mass_of(catalog, id)) > parent.mass.units.value()
+}
+
+pub spec fn can_happen(catalog: Catalog, parent: Species, at: Size) -> Bool {
+  at < parent.channels.size
+    and not outweighs(catalog, parent.channels[at], parent)
+    and parent.channels[at].fraction.units.value() > 0
+}
+
+pub fn daughters_mass(catalog: Catalog, channel: Channel) -> Exact {
+  claim result.units.value() == channel.daughters.sum(id => mass_of(catalog, id))
+
+  var units = Nat.zero()
+  for id in channel.daughters { units = units.add(catalog.species[id].mass.units) }
+  Exact { units }
+}
+
+// Returns the mass that the decay turns into motion, or none if the channel is closed.
+pub fn released_energy(catalog: Catalog, parent: Species, channel: Channel) -> Exact? {
+  claim (result is none) == outweighs(catalog, channel, parent)
+
+  Exact { units: try parent.mass.units.checked_sub(daughters_mass(catalog, channel).units) }
+}
+
+pub fn Menu.of(catalog: Catalog, parent: Species) -> Menu {
+  // It has all the channels that can happen and no others, once each, at the table's fractions.
+  claim every at in result.channels { can_happen(catalog, parent, at) }
+  claim every at in 0..parent.channels.size {
+    if can_happen(catalog, parent, at) { result.channels.has(at) }
+  }
+
+  claim every i in 1..result.channels.size { result.channels[i - 1] < result.channels[i] }
+  claim every i, at in result.channels {
+    identical(result.fractions[i], parent.channels[at].fraction.to_float())
+  }
+
+  var channels = List<Size>(), fractions = List<F64>()
+  for at, channel in parent.channels {
+    if channel.fraction.is_zero() or released_energy(catalog, parent, channel) is none { continue }
+    channels.push(at)
+    fractions.push(channel.fraction.to_float())
+  }
+
+  Menu { channels, fractions }
+}
+
+// Returns a position in the menu, with odds in proportion to the fractions.
+pub fn Menu.pick(self, edit rng: Rng) -> Size {
+  require not @channels.is_empty()
+
+  claim result < @channels.size
+
+  rng.weighted(@fractions) else panic("a menu's fractions are positive and finite")
+}

@@ -1,0 +1,31 @@
+import ./catalog as catalogs
+
+// Returns the menu of a parent A with this mass, whose channels lead to b, c and a massless g.
+fn menu_for(mass: Str, decays: [Str]) -> Menu {
+  lines = decays.map(decay => "decay A {decay}\n").join("")
+  catalog =
+    catalogs.parse("particle A {mass}\nparticle b 0.1\nparticle c 0.2\nparticle g 0\n{lines}")
+  Menu.of(catalog, catalog.species[0])
+}
+
+test "a channel is open at its exact threshold, and closed just below it" {
+  expect menu_for("0.3", ["1 b c"]).channels == [0]
+  expect menu_for("0.3", ["1 b b g b"]).channels == [0]
+  expect menu_for("0.29999999999999999999999999", ["1 b c"]).channels.is_empty()
+}
+
+test "a channel with a fraction of zero is left out" {
+  expect menu_for("1", ["0 b c", "1e-60 b b"]).channels == [1]
+}
+
+test "the channels that remain keep their relative odds" {
+  menu = menu_for("0.35", ["0.1 b b", "0.5 c c", "0.3 b c", "0 g g", "0.1 b g"])
+  var rng = random.new(1), counts = [0; 5]
+  for _ in 0..50_000 { counts[menu.channels[menu.pick(edit rng)]] += 1 }
+
+  // The margins are four standard deviations.
+  expect (counts[0] - 10_000).abs() < 360
+  expect (counts[2] - 30_000).abs() < 440
+  expect (counts[4] - 10_000).abs() < 360
+  expect counts[1] == 0 and counts[3] == 0
+}
