@@ -1,0 +1,82 @@
+// What a run needs to know of each particle, worked out once. A plan is only made if every chain
+// from the starting particle can reach its end, so that no event has to be dropped.
+import graph { Graph }
+import ./catalog { Catalog, Channel, Species }
+import ./channels { Menu }
+import ./phase_space { PhaseSpace }
+
+pub type Plan {
+  pub readonly catalog: Catalog,
+  pub readonly start: Size,
+  pub readonly entries: List<Entry>,  // one for each of the catalog's species
+}
+
+// There's a phase space for each channel on the menu.
+pub data Entry { mass: F64, menu: Menu, spaces: List<PhaseSpace> }
+
+// Why a chain can't be finished. Each number is a position in the catalog.
+pub type Obstacle = no_channel(Size) | massless(Size) | cycle(List<Size>)
+
+pub fn Plan.new(take catalog: Catalog, start: Size) -> Plan {
+  require start < catalog.species.size
+
+  masses = catalog.species.map(species => species.mass.to_float())
+  entries = catalog.species.map(species => Entry.of(catalog, species, masses))
+  check_chains(catalog, entries.map(entry => entry.menu), start)
+  Plan { catalog, start, entries }
+}
+
+fn Entry.of(catalog: Catalog, species: Species, masses: [F64]) -> Entry {
+  menu = Menu.of(catalog, species)
+  spaces = menu.channels.map(at => {
+    channel = species.channels[at]
+    release = channels.released_energy(catalog, species, channel) else panic("the channel is open")
+    PhaseSpace(channel.daughters.map(id => masses[id]), release.to_float())
+  })
+
+  Entry { mass: species.mass.to_float(), menu, spaces }
+}
+
+fn check_chains(catalog: Catalog, menus: [Menu], start: Size) {
+  decays = Graph.filled_by(menus.size, (edit edges, id) => {
+    for at in menus[id].channels {
+      for daughter in catalog.species[id].channels[at].daughters { edges.add(daughter) }
+    }
+  })
+
+  is_reached = decays.reached([start])
+  for id, species in catalog.species {
+    if not is_reached[id] or species.is_stable() { continue }
+    if menus[id].channels.is_empty() { fail Obstacle.no_channel(id) }
+    if species.mass.is_zero() { fail Obstacle.massless(id) }
+  }
+
+  _ = decays.filter_edges((from, _) => is_reached[from]).reverse_toposort() catch cycle {
+    fail Obstacle.cycle(cycle.nodes.map(id => Size(id)))
+  }
+}
+
+pub fn Obstacle.describe(self, catalog: Catalog) -> Text {
+  match self {
+    :no_channel(id) => {
+      species = catalog.species[id]
+      reasons = species.channels.map(channel => "\n  {why_excluded(catalog, species, channel)}")
+      "no decay channel remains for {species.name}, whose mass is {species.mass}{reasons.join("")}"
+    }
+    :massless(id) => "{catalog.species[id].name} is massless, so it has no rest frame to decay in"
+    :cycle(ids) => {
+      path = (ids + [ids[0]]).map(id => catalog.species[id].name).join(" -> ")
+      "a chain might never end, since a particle can decay back to itself: {path}"
+    }
+  }
+}
+
+fn why_excluded(catalog: Catalog, parent: Species, channel: Channel) -> Text {
+  reason = if channels.released_energy(catalog, parent, channel) is none {
+    "the daughters weigh {channels.daughters_mass(catalog, channel)}"
+  } else {
+    "the fraction is 0"
+  }
+
+  "{parent.name} -> {catalog.names(channel.daughters)}: {reason}"
+}
