@@ -8,7 +8,12 @@ import ./exact { Exact }
 pub data Channel { fraction: Exact, daughters: List<Size> }
 
 // A kind of particle. It's stable if it has no channels.
-pub data Species { name: Text, mass: Exact, channels: List<Channel> = [] }
+pub data Species {
+  name: Text,
+  mass: Exact,
+  rounded_mass: F64,  // the nearest float, for the kinematics
+  channels: List<Channel> = [],
+}
 
 pub type Catalog { pub readonly species: List<Species> }
 
@@ -64,12 +69,13 @@ fn parse_particle(words: [Str]) -> Species {
     fail Mistake { message: "expected `particle` or `decay`, but found {words[0]}" }
   }
 
-  [_, name, mass] = words else fail Mistake { message: "expected `particle NAME MASS`" }
+  [_, name, mass_text] = words else fail Mistake { message: "expected `particle NAME MASS`" }
   if name.char_list().any(char => char.is_unsafe_to_print()) {
     fail Mistake { message: "a name can't have a control character" }
   }
 
-  Species { name, mass: parse_number("mass", mass) }
+  mass = parse_number("mass", mass_text)
+  Species { name, mass, rounded_mass: mass.to_float() }
 }
 
 fn parse_decay(words: [Str], ids: Map<Text, Size>) -> (Size, Channel) {

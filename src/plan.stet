@@ -10,9 +10,24 @@ pub type Plan {
   pub readonly start: Size,
   pub readonly entries: List<Entry>,  // one for each of the catalog's species
 }
+  claim @entries.size == @catalog.species.size
+  claim every id, entry in @entries { is_entry_for(@catalog, @catalog.species[id], entry) }
 
 // There's a phase space for each channel on the menu.
-pub data Entry { mass: F64, menu: Menu, spaces: List<PhaseSpace> }
+pub data Entry { menu: Menu, spaces: List<PhaseSpace> }
+
+pub spec fn is_entry_for(catalog: Catalog, species: Species, entry: Entry) -> Bool {
+  entry.spaces.size == entry.menu.channels.size and every i, at in entry.menu.channels {
+    channels.can_happen(catalog, species, at)
+      and are_masses_of(catalog, species.channels[at].daughters, entry.spaces[i].masses)
+  }
+}
+
+pub spec fn are_masses_of(catalog: Catalog, ids: [Size], masses: [F64]) -> Bool {
+  masses.size == ids.size and every at, id in ids {
+    id < catalog.species.size and identical(masses[at], catalog.species[id].rounded_mass)
+  }
+}
 
 // Why a chain can't be finished. Each number is a position in the catalog.
 pub type Obstacle = no_channel(Size) | massless(Size) | cycle(List<Size>)
@@ -20,21 +35,28 @@ pub type Obstacle = no_channel(Size) | massless(Size) | cycle(List<Size>)
 pub fn Plan.new(take catalog: Catalog, start: Size) -> Plan {
   require start < catalog.species.size
 
-  masses = catalog.species.map(species => species.mass.to_float())
-  entries = catalog.species.map(species => Entry.of(catalog, species, masses))
+  entries = catalog.species.map(species => Entry.of(catalog, species))
   check_chains(catalog, entries.map(entry => entry.menu), start)
   Plan { catalog, start, entries }
 }
 
-fn Entry.of(catalog: Catalog, species: Species, masses: [F64]) -> Entry {
-  menu = Menu.of(catalog, species)
-  spaces = menu.channels.map(at => {
-    channel = species.channels[at]
-    release = channels.released_energy(catalog, species, channel) else panic("the channel is open")
-    PhaseSpace(channel.daughters.map(id => masses[id]), release.to_float())
-  })
+fn Entry.of(catalog: Catalog, species: Species) -> Entry {
+  claim is_entry_for(catalog, species, result)
 
-  Entry { mass: species.mass.to_float(), menu, spaces }
+  menu = Menu.of(catalog, species)
+  var spaces = List<PhaseSpace>()
+  for at in menu.channels {
+    spaces.push(phase_space_of(catalog, species, species.channels[at]))
+  }
+
+  Entry { menu, spaces }
+}
+
+fn phase_space_of(catalog: Catalog, parent: Species, channel: Channel) -> PhaseSpace {
+  claim are_masses_of(catalog, channel.daughters, result.masses)
+
+  release = channels.released_energy(catalog, parent, channel) else panic("the channel is open")
+  PhaseSpace(channel.daughters.map(id => catalog.species[id].rounded_mass), release.to_float())
 }
 
 fn check_chains(catalog: Catalog, menus: [Menu], start: Size) {
@@ -44,7 +66,7 @@ fn check_chains(catalog: Catalog, menus: [Menu], start: Size) {
     }
   })
 
-  is_reached = decays.reached([start])
+  is_reached = decays.reached([start])  // allow(slow-guard): the list has one item
   for id, species in catalog.species {
     if not is_reached[id] or species.is_stable() { continue }
     if menus[id].channels.is_empty() { fail Obstacle.no_channel(id) }

@@ -1,0 +1,92 @@
+// An event: the starting particle and all that it decays into, as seen in the laboratory.
+import random { Rng }
+import vectors { Vec3 }
+import ./catalog { Catalog }
+import ./channels
+import ./motion { Motion }
+import ./plan { Plan }
+
+// The starting particle comes first, and each generation follows the one before it.
+pub data Event { number: Int, particles: List<Particle> }
+
+pub data Particle {
+  species: Size,  // a position in the catalog
+  parent: Size?,  // a position in the event
+  motion: Motion,
+  decay: Decay? = none,
+}
+
+// The daughters are the event's particles from `start` up to `end`.
+pub data Decay {
+  channel: Size,  // a position in the species' channels
+  start: Size,
+  end: Size,
+}
+
+// Each event has its own stream of random numbers, so it doesn't depend on the others in a run.
+pub fn generate(plan: Plan, momentum: Vec3<F64>, seed: Int, number: Int) -> Event uses nothing {
+  claim result.particles.size > 0 and result.particles[0].species == plan.start
+  claim result.particles[0].motion.momentum == momentum
+  claim every particle in result.particles { has_its_mass(plan.catalog, particle) }
+  claim every particle in result.particles { is_finished(plan.catalog, result.particles, particle) }
+
+  var rng = random.stream(seed, number)
+  mass = plan.catalog.species[plan.start].rounded_mass
+  var particles: List<Particle> = [
+    Particle { species: plan.start, parent: none, motion: Motion(mass, momentum) },
+  ]
+
+  var at = 0
+  while at < particles.size {
+    if not plan.catalog.species[particles[at].species].is_stable() {
+      (channel, daughters) = decay(plan, particles[at], at, edit rng)
+      start = particles.size
+      particles.extend(daughters)
+      particles[at].decay = Decay { channel, start, end: particles.size }
+    }
+
+    at += 1
+  }
+
+  Event { number, particles }
+}
+
+spec fn has_its_mass(catalog: Catalog, particle: Particle) -> Bool {
+  particle.species < catalog.species.size
+    and particle.motion.mass == catalog.species[particle.species].rounded_mass
+}
+
+// A particle is either stable, or has decayed into the daughters of a channel that can happen.
+spec fn is_finished(catalog: Catalog, particles: [Particle], particle: Particle) -> Bool {
+  species = catalog.species.get(particle.species) else return false
+  done = particle.decay else return species.channels.is_empty()
+  channels.can_happen(catalog, species, done.channel)
+    and done.end <= particles.size
+    and done.end - done.start == species.channels[done.channel].daughters.size
+    and every i, id in species.channels[done.channel].daughters {
+      particles[done.start + i].species == id
+    }
+}
+
+// Returns the channel and the daughters for the event's particle at `position`.
+fn decay(plan: Plan, parent: Particle, position: Size, edit rng: Rng) -> (Size, List<Particle>) {
+  claim channels.can_happen(plan.catalog, plan.catalog.species[parent.species], result.0)
+  claim result.1.map(daughter => daughter.species)
+    == plan.catalog.species[parent.species].channels[result.0].daughters
+  claim every daughter in result.1 {
+    has_its_mass(plan.catalog, daughter) and daughter.decay is none
+  }
+
+  entry = plan.entries[parent.species]
+  choice = entry.menu.pick(edit rng)
+  motions = entry.spaces[choice].sample(edit rng).map(daughter => daughter.boosted(parent.motion))
+  if not motion.is_balanced(parent.motion, motions) { panic("a decay's four-momentum is off") }
+
+  channel = entry.menu.channels[choice]
+  ids = plan.catalog.species[parent.species].channels[channel].daughters
+  daughters = List.filled_by(ids.size, at => {
+    Particle { species: ids[at], parent: position, motion: motions[at] }
+  })
+
+  (channel, daughters)
+}

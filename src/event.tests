@@ -1,0 +1,55 @@
+import vectors { vec3 }
+import ./catalog as catalogs
+
+// A semicolon separates the table's lines, and the run starts with its first particle.
+fn plan_for(lines: Str) -> Plan { Plan(catalogs.parse(lines.replace(";", "\n")), 0) }
+
+const cascade = """
+  particle A 5; particle B 1; particle c 0.000511; particle g 0
+  decay A 1 B B c; decay A 1 B g; decay A 9 A c; decay B 1 c c g g; decay B 1 g g
+  """
+
+test "a chain goes on until only stable particles are left" {
+  plan = plan_for("particle A 5; particle B 1; particle g 0; decay A 1 B g B; decay B 1 g g")
+  particles = generate(plan, Vec3.zero(), 1, 1).particles
+  expect plan.catalog.names(particles.map(each => each.species)) == "A B g B g g g g"
+  expect particles.map(each => each.parent) == [none, 0, 0, 0, 1, 1, 3, 3]
+  expect particles[3].decay == Decay { channel: 0, start: 6, end: 8 }
+}
+
+test "a stable particle is an event by itself" {
+  [photon] = generate(plan_for("particle g 0"), vec3(3.0, 0.0, 4.0), 1, 1).particles else {
+    panic("expected one particle")
+  }
+
+  expect photon.motion.energy == 5.0 and photon.decay is none
+}
+
+test "the stable particles add up to the starting one, at any speed" (seed: Int) {
+  size = each(0.0, 1.0, 1e4, 1e9, 1e25)
+  particles = generate(plan_for(cascade), vec3(0.6, -1.0, 0.1) * size, seed, 1).particles
+  stable = particles.filter(each => each.decay is none).map(each => each.motion)
+  expect motion.imbalance(particles[0].motion, stable) <= 1e-14 * particles[0].motion.energy
+}
+
+// Along z, E - pz is (m² + pt²) / (E + pz), which doesn't cancel. So the mass can be rebuilt.
+test "near light speed, the stable particles still make up the starting mass" (seed: Int) {
+  size = each(1e4, 1e9, 1e17, 1e25)
+  var plus = 0.0, minus = 0.0
+  for particle in generate(plan_for(cascade), vec3(0.0, 0.0, size), seed, 1).particles {
+    if particle.decay is not none { continue }
+    Motion { mass, momentum, energy } = particle.motion
+    plus += energy + momentum.z
+    minus += (mass * mass + momentum.xy().length_squared()) / (energy + momentum.z)
+  }
+
+  expect (plus * minus).sqrt().is_near(5.0, 1e-7)
+}
+
+test "an event depends on its seed and its number" (seed: i32) {
+  plan = plan_for(cascade)
+  first = generate(plan, Vec3.zero(), seed, 1).particles
+  expect generate(plan, Vec3.zero(), seed, 1).particles == first
+  expect generate(plan, Vec3.zero(), seed, 2).particles != first
+  expect generate(plan, Vec3.zero(), Int(seed) + 1, 1).particles != first
+}
