@@ -16,9 +16,11 @@ import ./plan { Plan }
 data Options {
   table: cli.File,
   particle: Text,
-  momentum: Text = "0,0,0",  // the starting particle's momentum, in the units of the masses
-  events: Count = 1,         // how many events to generate
-  seed: Int = 1,             // the same seed always gives the same events
+  momentum: Text = "0,0,0",       // the starting particle's momentum, in the units of the masses
+  events: Count = 1,              // how many events to generate
+  seed: Int = 1,                  // the same seed always gives the same events
+  format: output.Format = :tree,  // trees to read, or a line of JSON for each event
+  out: cli.File?,                 // write the events to this file
 }
 
 type Count = Int where it >= 0
@@ -29,6 +31,8 @@ Options is cli.Cli {
   momentum as "-p --momentum PX,PY,PZ"
   events as "-n --events"
   seed as "-s --seed"
+  format as "-f --format"
+  out as "-o --out"
 }
 
 // The ways that a run can fail. Each one holds the message for the user.
@@ -59,16 +63,22 @@ fn read_plan(table: cli.File, particle: Str) -> Plan {
   Plan(catalog, start) catch obstacle { fail Failure.impossible(obstacle.describe(catalog)) }
 }
 
+fn check_is_not_table(out: cli.File, table: cli.File) {
+  is_table = io.is_same_file(out.path(), table.path()) catch e { fail Failure.write_failed("{e}") }
+  if is_table { fail Failure.bad_input("--out would overwrite the table") }
+}
+
 fn run(options: Options) {
   momentum = parse_momentum(options.momentum)
   plan = read_plan(options.table, options.particle)
-  io.with_stdout(
-    add => for number in 1..=options.events {
+  if options.out is some(out) { check_is_not_table(out, options.table) }
+  io.save_or_print(options.out?.path(), add => {
+    for number in 1..=options.events {
       event = events.generate(plan, momentum, options.seed, number)
-      output.write_tree(plan.catalog, event, add)
+      output.write(options.format, plan.catalog, event, add)
     }
-  ) catch e {
-    fail Failure.write_failed("the output is incomplete: {e.text()}")
+  }) catch e {
+    fail Failure.write_failed("couldn't write the events: {e}")
   }
 }
 

@@ -1,5 +1,7 @@
 // These tests run the real main on a simulated machine.
-import server/scenarios { CommandResult, run_command, start_command }
+import server/scenarios {
+  CommandResult, check_all_or_nothing, read_file, run_command, start_command,
+}
 
 // Every decay of A is at its threshold, so its events can be worked out by hand.
 const toy = """
@@ -38,6 +40,30 @@ test "an event is drawn as a tree, in the laboratory's frame" with scenarios {
        └─ c  m=1  E=1.25  p=(-0.75, 0, 0)
     """
   with_tool(() => { expect run_command("toy A -p -3,0,0").stdout == "{tree}\n\n" })
+}
+
+test "an event is written as a line of JSON" with scenarios {
+  line = `{"event":1,"particles":[`
+    + `{"id":0,"name":"B","parent":null,"daughters":[1,2],"mass":2,"energy":7,"momentum":[2,4,5]},`
+    + `{"id":1,"name":"c","parent":0,"daughters":[],"mass":1,"energy":3.5,"momentum":[1,2,2.5]},`
+    + `{"id":2,"name":"c","parent":0,"daughters":[],"mass":1,"energy":3.5,"momentum":[1,2,2.5]}]}`
+  with_tool(() => {
+    expect run_command("toy B -p 2,4,5 -f jsonl").stdout == "{line}\n"
+  })
+}
+
+test "the events can go to a file, but not over the table" with scenarios {
+  with_tool(() => {
+    expect run_command("toy V -n 3 -o events").exit_code == 0
+    expect read_file("events") == run_command("toy V -n 3").stdout
+    expect run_command("toy V -o ./toy") == refusal(2, "--out would overwrite the table")
+    expect read_file("toy") == toy
+    expect run_command("toy V -o missing/events").exit_code == 3
+  })
+}
+
+test "whatever fails, a file has all of the events or is as it was" with scenarios {
+  with_tool(() => check_all_or_nothing("toy V -n 3 -o bad"))
 }
 
 test "a seed gives the same events, however many more are asked for" with scenarios {

@@ -1,12 +1,22 @@
 // Writes events out. Each number has all the digits that it takes to read back the same float.
+import json { Json }
 import ./catalog { Catalog }
 import ./event { Event, Particle }
+
+pub type Format = tree | jsonl
+
+pub fn write<E>(format: Format, catalog: Catalog, event: Event, add: fn([u8]) fails E) {
+  match format {
+    :tree => write_tree(catalog, event, add)
+    :jsonl => add("{json.encode(record_of(catalog, event))}\n")
+  }
+}
 
 // A particle that's waiting to be drawn, and how much of the margin is its own.
 data Branch { at: Size, margin_size: Size, is_last: Bool }
 
 // Draws each particle on a line of its own, below its parent.
-pub fn write_tree<E>(catalog: Catalog, event: Event, add: fn([u8]) fails E) {
+fn write_tree<E>(catalog: Catalog, event: Event, add: fn([u8]) fails E) {
   add("event {event.number}\n")
   var margin = "", waiting: List<Branch> = [Branch { at: 0, margin_size: 0, is_last: true }]
   while waiting.pop() is some(branch) {
@@ -33,4 +43,41 @@ fn describe(catalog: Catalog, particle: Particle) -> Text {
   motion = particle.motion
   p = motion.momentum
   "{name}  m={motion.mass}  E={motion.energy}  p=({p.x}, {p.y}, {p.z})\n"
+}
+
+data EventRecord { event: Int, particles: List<ParticleRecord> }
+
+// An id is a position in the event's list.
+data ParticleRecord {
+  id: Int,
+  name: Text,
+  parent: Int?,
+  daughters: List<Int>,
+  mass: F64,
+  energy: F64,
+  momentum: [F64; 3],
+}
+
+EventRecord is Json
+ParticleRecord is Json { writes_null = true }
+
+fn record_of(catalog: Catalog, event: Event) -> EventRecord {
+  particles = List.filled_by(event.particles.size, id => {
+    Particle { species, parent, motion, decay } = event.particles[id]
+    ParticleRecord {
+      id,
+      name: catalog.species[species].name,
+      parent,
+      daughters: if decay is some(d) {
+        List.filled_by(d.end - d.start, i => d.start + i)
+      } else {
+        []
+      },
+      mass: motion.mass,
+      energy: motion.energy,
+      momentum: [motion.momentum.x, motion.momentum.y, motion.momentum.z],
+    }
+  })
+
+  EventRecord { event: event.number, particles }
 }
