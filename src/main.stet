@@ -1,6 +1,7 @@
 // decay TABLE PARTICLE [options]
 //
-// Reads the table, checks that the particle's chains can all end, and writes the events.
+// Reads the table, checks that the particle's chains can all end, and writes the events and their
+// summary.
 import cli
 import io
 import vectors { Vec3, vec3 }
@@ -9,6 +10,7 @@ import ./event as events
 import ./exact
 import ./output
 import ./plan { Plan }
+import ./summary { Summary }
 
 // Simulates chains of particle decays. Each line of TABLE has one of these forms:
 // particle NAME MASS
@@ -20,7 +22,7 @@ data Options {
   events: Count = 1,              // how many events to generate
   seed: Int = 1,                  // the same seed always gives the same events
   format: output.Format = :tree,  // trees to read, or a line of JSON for each event
-  out: cli.File?,                 // write the events to this file
+  out: cli.File?,                 // write the events here, and the summary to standard output
 }
 
 type Count = Int where it >= 0
@@ -72,14 +74,22 @@ fn run(options: Options) {
   momentum = parse_momentum(options.momentum)
   plan = read_plan(options.table, options.particle)
   if options.out is some(out) { check_is_not_table(out, options.table) }
+
+  var summary = Summary(plan)
   io.save_or_print(options.out?.path(), add => {
     for number in 1..=options.events {
       event = events.generate(plan, momentum, options.seed, number)
+      summary.add(event)
       output.write(options.format, plan.catalog, event, add)
     }
   }) catch e {
     fail Failure.write_failed("couldn't write the events: {e}")
   }
+
+  // The summary stays out of the stream that has the events.
+  counts = summary.report(plan, options.seed)
+  if options.out is none { return io.print_error(counts.trim_end()) }
+  io.write_stdout(counts) catch e { fail Failure.write_failed("couldn't write the summary: {e}") }
 }
 
 fn report(exit_code: u8, message: Str) -> u8 {

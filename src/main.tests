@@ -66,6 +66,39 @@ test "whatever fails, a file has all of the events or is as it was" with scenari
   with_tool(() => check_all_or_nothing("toy V -n 3 -o bad"))
 }
 
+test "the summary counts the particles and the decays" with scenarios {
+  summary = """
+    10 events of A, seed 1
+
+    particle  count  per event
+    A            10     1.0000  decays
+    B            20     2.0000  decays
+    c            40     4.0000  stable
+
+    channel       fraction  expected  observed  count
+    A -> B B           0.1      100%      100%     10
+    A -> heavy B       0.9    closed        0%      0
+    B -> c c             1      100%      100%     20
+
+    worst four-momentum imbalance: 0 of the parent's energy
+    """
+  with_tool(() => {
+    expect run_command("toy A -n 10").stderr == "{summary}\n"
+    expect run_command("toy A -n 10 -o events") == CommandResult { stdout: "{summary}\n" }
+    expect run_command("toy A -n 0") == CommandResult { stderr: "0 events of A, seed 1\n" }
+  })
+}
+
+test "the summary's counts are those of the events that were written" with scenarios {
+  with_tool(() => {
+    result = run_command("toy V -n 50")
+    count = result.stdout.count("─ A ")
+    rows = result.stderr.lines().map(line => line.words().list().join(" "))
+    expect rows.has("V -> A c 0.6 75% {2 * count}% {count}")
+    expect rows.has("V -> c c c 0.2 25% {100 - 2 * count}% {50 - count}")
+  })
+}
+
 test "a seed gives the same events, however many more are asked for" with scenarios {
   with_tool(() => {
     first = run_command("toy V -n 5 --seed 7")
