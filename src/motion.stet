@@ -3,7 +3,7 @@
 // Near light speed, E and |p| agree in all of a float's digits, so neither E² - p² nor 1 - v² can
 // be worked out from them. So a particle carries its mass, its energy is derived from that, and
 // nothing here uses a velocity.
-import vectors { Vec3 }
+import vectors { Vec3, Vec4 }
 
 // The most that a decay's energy, or a component of its momentum, may be out of balance, as a share
 // of the parent's energy.
@@ -42,13 +42,16 @@ pub fn Motion.boosted(self, parent: Motion) -> Motion {
 
 // Returns the largest of the four differences between a parent and the sum of its daughters.
 pub fn imbalance(parent: Motion, daughters: [Motion]) -> F64 {
-  var energy = parent.energy, momentum = parent.momentum
-  for daughter in daughters {
-    energy -= daughter.energy
-    momentum -= daughter.momentum
-  }
+  (total([parent]) - total(daughters)).max_abs_component()
+}
 
-  max(energy.abs(), momentum.max_abs_component())
+// Adds up four-momenta by halves, since a running sum's rounding would grow with their number.
+fn total(motions: [Motion]) -> Vec4<F64> {
+  match motions {
+    [] => Vec4.zero()
+    [only] => Vec4.of(only.momentum, only.energy)
+    else => total(motions[..motions.size / 2]) + total(motions[motions.size / 2..])
+  }
 }
 
 pub fn is_balanced(parent: Motion, daughters: [Motion]) -> Bool {

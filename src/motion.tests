@@ -51,3 +51,8 @@ test "an imbalance in any of the four components is noticed" {
   nudge = each(vec3(1e-10, 0.0, 0.0), vec3(0.0, -1e-10, 0.0), vec3(0.0, 0.0, 1e-10))
   expect not is_balanced(parent, [Motion(10.0, nudge)])
 }
+
+test "the sum's own rounding doesn't unbalance a decay into very many daughters" {
+  daughters = List.filled(1_000_000, Motion(0.1, Vec3.zero()))
+  expect is_balanced(Motion(100_000.0, Vec3.zero()), daughters)
+}
