@@ -1,0 +1,93 @@
+#!/usr/bin/env python3
+"""Checks the built program's JSON events in exact arithmetic, on hard tables and on large ones."""
+import json
+import os
+import subprocess
+from fractions import Fraction
+
+CASCADE = """
+particle top 172.5
+particle near 1.000000000001
+particle half 0.5
+particle e 0.000511
+particle nu 1e-11
+particle g 0
+decay top 1 near near e nu g
+decay top 1 near g
+decay top 5 top e
+decay near 1 half half
+decay near 1 half half nu
+decay half 1 e e g
+decay half 1 g g
+""".splitlines()
+
+
+def four_momentum(particle):
+    return [Fraction(part) for part in [particle["energy"], *particle["momentum"]]]
+
+
+def check_event(particles, masses, channels):
+    for particle in particles:
+        name = particle["name"]
+        energy, *momentum = own = four_momentum(particle)
+        assert particle["mass"] == float(masses[name]), particle
+        off_shell = energy**2 - sum(part**2 for part in momentum) - masses[name] ** 2
+        assert abs(off_shell) <= energy**2 / 10**15, particle
+
+        daughters = [particles[at] for at in particle["daughters"]]
+        assert bool(daughters) == (name in channels), particle
+        if not daughters:
+            continue
+        names = [daughter["name"] for daughter in daughters]
+        assert names in channels[name], particle
+        assert sum(masses[each] for each in names) <= masses[name], particle
+        assert all(daughter["parent"] == particle["id"] for daughter in daughters), particle
+        for part, shares in zip(own, zip(*map(four_momentum, daughters))):
+            assert abs(part - sum(shares)) <= energy / 10**14, particle
+
+
+def check_run(table, start, momentum, count):
+    masses, channels = {}, {}
+    for kind, name, number, *daughters in (line.split() for line in table if line):
+        if kind == "particle":
+            masses[name] = Fraction(number)
+        else:
+            channels.setdefault(name, []).append(daughters)
+
+    with open("table", "w") as file:
+        file.write("\n".join(table))
+    options = ["-p", momentum, "-n", str(count), "-f", "jsonl", "-o", "events"]
+    subprocess.run([os.environ["PROGRAM"], "table", start, *options], check=True, capture_output=True)
+    with open("events") as file:
+        events = [json.loads(line, parse_int=read_int)["particles"] for line in file]
+
+    assert len(events) == count
+    for particles in events:
+        assert particles[0]["momentum"] == [float(part) for part in momentum.split(",")]
+        check_event(particles, masses, channels)
+
+
+def read_int(text):
+    """A large float is written without a point, and only its nearest float is meant."""
+    return int(float(text))
+
+
+for momentum in ["0,0,0", "1e-60,0,0", "30,-40,120", "1e9,2e9,-3e9", "1e25,-1e25,1e25"]:
+    check_run(CASCADE, "top", momentum, 300)
+
+# The largest and the smallest masses.
+extremes = ["particle A 1e25", "particle B 3e-60", "particle c 1e-60", "particle g 0"]
+check_run(extremes + ["decay A 1 B B g", "decay B 1 c c g"], "A", "1e25,0,1", 300)
+
+# A channel with 30 daughters.
+check_run(["particle A 10", "particle b 0.14", "decay A 1" + " b" * 30], "A", "0,0,1e3", 20)
+
+# A chain that's 20,000 decays long.
+ladder = [f"particle L{level} 1000.{level:05}" for level in range(20_001)] + ["particle g 0"]
+ladder += [f"decay L{level + 1} 1 L{level} g" for level in range(20_000)]
+check_run(ladder, "L20000", "1,2,3", 1)
+
+# A tree of 32,767 particles.
+tree = [f"particle T{level} {3**level}" for level in range(15)]
+tree += [f"decay T{level + 1} 1 T{level} T{level}" for level in range(14)]
+check_run(tree, "T14", "0,1e12,0", 1)
