@@ -4,8 +4,11 @@
 //   decay PARENT FRACTION DAUGHTER DAUGHTER...
 import ./exact { Exact }
 
-// Each daughter is a position in the catalog's list of species.
-pub data Channel { fraction: Exact, daughters: List<Size> }
+pub data Channel {
+  fraction: Exact,
+  rounded_fraction: F64,  // the nearest float, for the random choice
+  daughters: List<Size>,  // positions in the catalog's list of species
+}
 
 // A kind of particle. It's stable if it has no channels.
 pub data Species {
@@ -79,11 +82,12 @@ fn parse_particle(words: [Str]) -> Species {
 }
 
 fn parse_decay(words: [Str], ids: Map<Text, Size>) -> (Size, Channel) {
-  [_, parent, fraction, _, _, ..] = words
+  [_, parent, fraction_text, _, _, ..] = words
     else fail Mistake { message: "expected `decay PARENT FRACTION` and two or more daughters" }
 
   parent_id = look_up(parent, ids)
-  var channel = Channel { fraction: parse_number("fraction", fraction), daughters: [] }
+  fraction = parse_number("fraction", fraction_text)
+  var channel = Channel { fraction, rounded_fraction: fraction.to_float(), daughters: [] }
   for name in words[3..] { channel.daughters.push(look_up(name, ids)) }
   (parent_id, channel)
 }

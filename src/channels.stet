@@ -37,23 +37,26 @@ pub fn released_energy(catalog: Catalog, parent: Species, channel: Channel) -> E
   Exact { units: try parent.mass.units.checked_sub(daughters_mass(catalog, channel).units) }
 }
 
-pub fn Menu.of(catalog: Catalog, parent: Species) -> Menu {
-  // It has all the channels that can happen and no others, once each, at the table's fractions.
-  claim every at in result.channels { can_happen(catalog, parent, at) }
-  claim every at in 0..parent.channels.size {
-    if can_happen(catalog, parent, at) { result.channels.has(at) }
-  }
+// It has all the channels that can happen and no others, once each, at the table's fractions.
+pub spec fn Menu.is_for(self, catalog: Catalog, parent: Species) -> Bool {
+  (every i, at in @channels {
+    can_happen(catalog, parent, at)
+      and identical(@fractions[i], parent.channels[at].rounded_fraction)
+  })
+    and (every at in 0..parent.channels.size {
+      if can_happen(catalog, parent, at) { @channels.has(at) }
+    })
+    and (every i in 1..@channels.size { @channels[i - 1] < @channels[i] })
+}
 
-  claim every i in 1..result.channels.size { result.channels[i - 1] < result.channels[i] }
-  claim every i, at in result.channels {
-    identical(result.fractions[i], parent.channels[at].fraction.to_float())
-  }
+pub fn Menu.of(catalog: Catalog, parent: Species) -> Menu {
+  claim result.is_for(catalog, parent)
 
   var channels = List<Size>(), fractions = List<F64>()
   for at, channel in parent.channels {
     if channel.fraction.is_zero() or released_energy(catalog, parent, channel) is none { continue }
     channels.push(at)
-    fractions.push(channel.fraction.to_float())
+    fractions.push(channel.rounded_fraction)
   }
 
   Menu { channels, fractions }

@@ -17,10 +17,11 @@ pub type Plan {
 pub data Entry { menu: Menu, spaces: List<PhaseSpace> }
 
 pub spec fn is_entry_for(catalog: Catalog, species: Species, entry: Entry) -> Bool {
-  entry.spaces.size == entry.menu.channels.size and every i, at in entry.menu.channels {
-    channels.can_happen(catalog, species, at)
-      and are_masses_of(catalog, species.channels[at].daughters, entry.spaces[i].masses)
-  }
+  entry.menu.is_for(catalog, species)
+    and entry.spaces.size == entry.menu.channels.size
+    and every i, at in entry.menu.channels {
+      are_masses_of(catalog, species.channels[at].daughters, entry.spaces[i].masses)
+    }
 }
 
 pub spec fn are_masses_of(catalog: Catalog, ids: [Size], masses: [F64]) -> Bool {

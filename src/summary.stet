@@ -74,7 +74,7 @@ fn Summary.channel_rows(self, plan: Plan, id: Size) -> List<List<Text>> {
     count = @decays[id][at]
     rows.push([
       "{species.name} -> {plan.catalog.names(channel.daughters)}",
-      "{channel.fraction.to_float()}",
+      "{channel.rounded_fraction}",
       if is_closed { "closed" } else { percent(expected[at]) },
       percent(F64(count) / F64(@particles[id])),
       "{count}",
