@@ -7,7 +7,8 @@
 - **Is a channel open when its daughters weigh exactly as much as the parent?** They don't outweigh
   it, so it is. The daughters are then at rest in the parent's frame.
 - **What of a particle that can decay back to itself,** as in `A -> A gamma`? Its chain might never
-  end, so the table is refused. So is an open channel of a massless particle, which has no rest frame.
+  end, so a run that could reach it is refused. So is one that could reach a massless particle with
+  an open channel, since that has no rest frame.
 
 ## Rules that must always hold
 1. Energy and momentum balance at every decay, within rounding error.
@@ -17,3 +18,11 @@
 5. Every chain goes on until only stable particles are left.
 6. The same seed always gives me the same events.
 7. Daughters favor no direction in the parent's frame, and fill their phase space evenly.
+
+## Other rules
+- If all of a particle's open channels have a fraction of 0, no channel remains.
+- An event depends on the seed and its own number, so a longer run begins with a shorter one's events.
+- Names are case-sensitive. An antiparticle needs its own lines.
+- A particle that's declared twice is an error. A channel that's listed twice counts as two.
+- The summary lists only the particles that appeared, with all of their channels.
+- `--out` replaces its file all at once, and may not name the table.
