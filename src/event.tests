@@ -1,8 +1,5 @@
 import vectors { vec3 }
-import ./catalog as catalogs
-
-// A semicolon separates the table's lines, and the run starts with its first particle.
-fn plan_for(lines: Str) -> Plan { Plan(catalogs.parse(lines.replace(";", "\n")), 0) }
+import ./helpers { plan_for }
 
 const cascade = """
   particle A 5; particle B 1; particle c 0.000511; particle g 0

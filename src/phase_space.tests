@@ -1,4 +1,5 @@
 import vectors { vec3 }
+import ./helpers { expect_uniform }
 
 // A mass or an energy anywhere in the range that a table allows.
 type Power = Int where -60 <= it <= 22
@@ -37,14 +38,6 @@ test "the odds of keeping a draw are never above 1" (first: Amount, second: Amou
   pair = Pair { first: first.value(), second: second.value() }
   energy = (F64(left) + 1.0) / 32.0
   expect acceptance(pair, energy, energy, 1.0) <= 1.0
-}
-
-// Checks that the values are spread evenly from 0 to 1, by Kolmogorov and Smirnov's test.
-fn expect_uniform(values: [F64]) {
-  count = F64(values.size)
-  for rank, value in values.sorted_by(value => value) {
-    expect (value - F64(rank) / count).abs() < 2.2 / count.sqrt()
-  }
 }
 
 // Among n massless daughters, each one's 2E/M has the beta distribution with shapes 2 and n - 2.
