@@ -1,9 +1,10 @@
 // The statistics of whole events, as a physicist would measure them from a run. The other modules'
 // tests show that each random draw is fair, and these show that an event is fairly built from them.
-import vectors { vec3 }
+import math { tau }
+import vectors { Vec3, Vec4, vec3 }
 import ./catalog as catalogs
 import ./event as events { Event }
-import ./helpers { expect_share, plan_for }
+import ./helpers { expect_share, expect_uniform, plan_for }
 import ./plan { Plan }
 
 const mesons: [u8] = embed "../examples/mesons.txt"
@@ -57,4 +58,106 @@ test "the sample table's particles decay at its odds" {
   catalog = catalogs.parse(mesons.utf8_lossy())
   plan = Plan(catalog, catalog.find(name) else panic("the table has no such particle"))
   expect_odds(plan, sample(plan, 5000), name, odds)
+}
+
+// Each particle has one channel, so a position is the same particle in every event. There are
+// decays into two, three and five, at the start of the chain and further down.
+const one_shape = """
+  particle A 12; particle B 5; particle C 2; particle d 0.5; particle e 0.1; particle g 0
+  decay A 1 C B C; decay B 1 g e C d g; decay C 1 d e
+  """
+
+fn four_momentum(event: Event, at: Size) -> Vec4<F64> {
+  motion = event.particles[at].motion
+  Vec4.of(motion.momentum, motion.energy)
+}
+
+// Returns the direction of `moving` in the rest frame of `frame`. This is the textbook's boost, and
+// not the program's.
+fn direction_in(frame: Vec4<F64>, moving: Vec4<F64>) -> Vec3<F64> {
+  velocity = frame.xyz() * (1.0 / frame.w)
+  gamma = 1.0 / (1.0 - velocity.length_squared()).sqrt()
+  axis = velocity.normalize_or_zero()
+  along = axis * ((gamma - 1.0) * axis.dot(moving.xyz()))
+  (moving.xyz() + along - velocity * (gamma * moving.w)).normalize_or_zero()
+}
+
+// Returns a particle's direction as seen from its parent at rest.
+fn direction(event: Event, at: Size) -> Vec3<F64> {
+  parent = event.particles[at].parent else panic("the starting particle has no parent")
+  direction_in(four_momentum(event, parent), four_momentum(event, at))
+}
+
+// Between unit vectors that favor no angle, the cosine is spread evenly from -1 to 1.
+fn expect_any_angle(cosines: [F64]) { expect_uniform(cosines.map(cosine => (cosine + 1.0) / 2.0)) }
+
+// The slanted axes catch a link between two components, which x, y and z alone would miss.
+fn expect_isotropic(directions: [Vec3<F64>]) {
+  axes = [
+    vec3(1.0, 0.0, 0.0),
+    vec3(0.0, 1.0, 0.0),
+    vec3(0.0, 0.0, 1.0),
+    vec3(0.6, 0.8, 0.0),
+    vec3(0.0, 0.6, 0.8),
+    vec3(0.8, 0.0, 0.6),
+  ]
+  for axis in axes { expect_any_angle(directions.map(each => each.dot(axis))) }
+  expect_uniform(directions.map(each => each.y.atan2(each.x) / tau + 0.5))
+}
+
+test "no daughter favors a direction in its parent's frame" {
+  table = each(one_shape, "particle A 1; particle b 0.3; particle g 0; decay A 1 b g")
+  run = sample(plan_for(table), 4000)
+  for at, particle in run[0].particles {
+    parent = particle.parent else continue
+    expect_isotropic(run.map(event => direction(event, at)))
+
+    // Spin is ignored, so the parent's own line of flight is no different.
+    expect_any_angle(run.map(event => {
+      direction(event, at).dot(four_momentum(event, parent).xyz().normalize_or_zero())
+    }))
+  }
+}
+
+// Returns the positions of each three daughters of one decay, in every order.
+fn sibling_triples(event: Event) -> List<(Size, Size, Size)> {
+  var triples = List<(Size, Size, Size)>()
+  for particle in event.particles {
+    decay = particle.decay else continue
+    for a in decay.start..decay.end {
+      for b in decay.start..decay.end {
+        for c in decay.start..decay.end {
+          if a != b and b != c and a != c { triples.push((a, b, c)) }
+        }
+      }
+    }
+  }
+
+  triples
+}
+
+test "daughters favor no plane, and neither handedness" {
+  run = sample(plan_for(one_shape), 4000)
+  for (a, b, c) in sibling_triples(run[0]) {
+    if not a < b < c { continue }
+    normals = run.map(event => direction(event, a).cross(direction(event, b)).normalize_or_zero())
+    expect_isotropic(normals)
+
+    // The daughters of a decay into three lie in one plane, so they have no handedness.
+    if run[0].particles[a].parent == 0 { continue }
+    is_right_handed = List.filled_by(run.size, at => normals[at].dot(direction(run[at], c)) > 0.0)
+    expect_share(is_right_handed.count(each => each), run.size, 0.5)
+  }
+}
+
+// For three daughters, this says that each slice of the Dalitz plot is flat.
+test "in the rest frame of any two daughters, they favor no angle to a third" {
+  run = sample(plan_for(one_shape), 4000)
+  for (a, b, c) in sibling_triples(run[0]) {
+    if a > b { continue }
+    expect_any_angle(run.map(event => {
+      pair = four_momentum(event, a) + four_momentum(event, b)
+      direction_in(pair, four_momentum(event, a)).dot(direction_in(pair, four_momentum(event, c)))
+    }))
+  }
 }
