@@ -161,3 +161,51 @@ test "in the rest frame of any two daughters, they favor no angle to a third" {
     }))
   }
 }
+
+test "two particles of one kind take the same channel half of the time" {
+  plan = plan_for(
+    "particle A 5; particle B 1; particle g 0; decay A 1 B B; " + "decay B 1 g g; decay B 1 g g g"
+  )
+  run = sample(plan, 10_000)
+  same = run.count(event => event.particles[1].decay?.channel == event.particles[2].decay?.channel)
+  expect_share(same, run.size, 0.5)
+}
+
+// Each decay has two equally likely channels, with the same daughters so that events keep one
+// shape.
+const coin_tosses = """
+  particle A 10; particle B 4; particle C 1; particle g 0
+  decay A 1 B B; decay A 1 B B; decay B 1 C g; decay B 1 C g; decay C 1 g g g; decay C 1 g g g
+  """
+
+// Reads each decay as four tosses of a fair coin: its channel, and the signs of its direction.
+fn tosses(event: Event) -> List<Bool> {
+  var outcomes = List<Bool>()
+  for particle in event.particles {
+    decay = particle.decay else continue
+    Vec3 { x, y, z } = direction(event, decay.end - 1)
+    outcomes.extend([decay.channel == 0, x > 0.0, y > 0.0, z > 0.0])
+  }
+
+  outcomes
+}
+
+// Checks that any two columns agree in half of the rows.
+fn expect_independent(rows: [List<Bool>]) {
+  for second in 0..rows[0].size {
+    for first in 0..second {
+      expect_share(rows.count(row => row[first] == row[second]), rows.size, 0.5)
+    }
+  }
+}
+
+test "no channel or direction in an event depends on another" {
+  rows = sample(plan_for(coin_tosses), 10_000).map(tosses)
+  expect rows[0].size == 20
+  expect_independent(rows)
+}
+
+test "nothing in an event depends on the event before it" {
+  rows = sample(plan_for(coin_tosses), 10_000).map(tosses)
+  expect_independent(List.filled_by(rows.size / 2, at => rows[2 * at] + rows[2 * at + 1]))
+}
