@@ -9,6 +9,10 @@
 - **What of a particle that can decay back to itself,** as in `A -> A gamma`? Its chain might never
   end, so a run that could reach it is refused. So is one that could reach a massless particle with
   an open channel, since that has no rest frame.
+- **Must every two seeds give separate samples?** A rare pair of far-apart seeds doesn't: event 1 of
+  seed 8709371129873690709 is event 2 of seed 1. Each event moves the library's seed on by that fixed
+  step, modulo 2^64, and README.md's safe range is worked out from it. Mending this would change every
+  seed's events, against rule 6, so it's left.
 
 ## Rules that must always hold
 1. Energy and momentum balance at every decay, within rounding error.
@@ -16,8 +20,10 @@
 3. A channel whose daughters outweigh the parent is never chosen, and no other is ruled out for mass.
 4. The channels that remain keep their relative odds. If none remains, I'm told.
 5. Every chain goes on until only stable particles are left.
-6. The same seed always gives me the same events.
+6. The same seed always gives me the same events, in later versions too.
 7. Daughters favor no direction in the parent's frame, and fill their phase space evenly.
+8. Every decay is independent of the others, in its event and in my run. Different seeds give me
+   separate samples, within the range that README.md gives.
 
 ## Other rules
 - If all of a particle's open channels have a fraction of 0, no channel remains.

@@ -19,6 +19,9 @@ The summary goes to standard error, or with `--out` to standard output. The exit
 couldn't be finished, as when no channel remains, 2 for a bad table or option, and 3 if the output
 couldn't be written.
 
+Seeds that are less than 1e10 apart give separate samples, of up to a billion events each. Seeds that
+are further apart nearly always do too, but a rare pair gives the same events under other numbers.
+
 ## The table
 
     # particle NAME MASS

@@ -30,6 +30,10 @@ pub fn generate(plan: Plan, momentum: Vec3<F64>, seed: Int, number: Int) -> Even
   claim every particle in result.particles { has_its_mass(plan.catalog, particle) }
   claim every particle in result.particles { is_finished(plan.catalog, result.particles, particle) }
 
+  // The stream is started once, from this seed and this number.
+  claim random.stream.calls.size == 1
+  claim before random.stream(its_seed, index) { its_seed == seed and index == number }
+
   var rng = random.stream(seed, number)
   mass = plan.catalog.species[plan.start].rounded_mass
   var particles: List<Particle> = [

@@ -50,3 +50,12 @@ test "an event depends on its seed and its number" (seed: i32) {
   expect generate(plan, Vec3.zero(), seed, 2).particles != first
   expect generate(plan, Vec3.zero(), Int(seed) + 1, 1).particles != first
 }
+
+// The library has 2^62 streams for a seed, which would take a million years to use up.
+test "a long run doesn't come round to its first event" {
+  plan = plan_for(cascade)
+  first = generate(plan, Vec3.zero(), 1, 1).particles
+  for power in 0..62 {
+    expect generate(plan, Vec3.zero(), 1, 1 + (1 << power)).particles != first
+  }
+}

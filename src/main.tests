@@ -109,6 +109,22 @@ test "a seed gives the same events, however many more are asked for" with scenar
   })
 }
 
+// Some seeds are neighbors, and some would be the same without their sign or their upper bits.
+test "different seeds share no event" with scenarios {
+  seeds = [0, 1, 2, 3, -1, -2, 101, 65_537, 4_294_967_297, Int.max_value(), Int.min_value()]
+  with_tool(() => {
+    var seen = Set<Text>()
+    for seed in seeds {
+      for line in run_command("toy V -n 200 -f jsonl --seed {seed}").stdout.lines() {
+        (_number, particles) = line.cut(',')
+        seen.add(particles else "")
+      }
+    }
+
+    expect seen.size == 200 * seeds.size
+  })
+}
+
 test "if no channel remains, it says so and writes no event" with scenarios {
   message = "no decay channel remains for stuck, whose mass is 1.5\n"
     + "  stuck -> c c: the daughters weigh 2"

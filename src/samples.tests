@@ -209,3 +209,29 @@ test "nothing in an event depends on the event before it" {
   rows = sample(plan_for(coin_tosses), 10_000).map(tosses)
   expect_independent(List.filled_by(rows.size / 2, at => rows[2 * at] + rows[2 * at + 1]))
 }
+
+test "nothing in an event depends on the next seed's event of that number" {
+  plan = plan_for(coin_tosses)
+  first = sample(plan, 5000, seed: 1).map(tosses)
+  second = sample(plan, 5000, seed: 2).map(tosses)
+  expect_independent(List.filled_by(first.size, at => first[at] + second[at]))
+}
+
+// A stream that was used twice would give some particle the same direction twice.
+test "no decay is repeated, in a run or in another seed's" {
+  plan = plan_for(coin_tosses)
+  var directions = Set<Int>(), count = 0
+  for seed in -3..=3 {
+    for event in sample(plan, 100, seed) {
+      for particle in event.particles {
+        decay = particle.decay else continue
+
+        // Rounding hides the last digits, which differ after different boosts.
+        directions.add(Int((direction(event, decay.start).z * 1e10).round()))
+        count += 1
+      }
+    }
+  }
+
+  expect directions.size == count and count == 3500
+}
