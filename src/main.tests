@@ -19,8 +19,15 @@ const toy = """
   decay V 0.2 c c c
   """
 
+const golden_table: [u8] = embed "golden/table.txt"
+const golden_events: [u8] = embed "golden/events.txt"
+
 fn with_tool(scene: fn()) {
-  files: List<(Str, [u8])> = [("toy", toy), ("bad", "particle A 1\nparticle B x\n")]
+  files: List<(Str, [u8])> = [
+    ("toy", toy),
+    ("bad", "particle A 1\nparticle B x\n"),
+    ("golden", golden_table),
+  ]
   scenarios.run(main, autostart: false, files: files, scene)
 }
 
@@ -106,6 +113,15 @@ test "a seed gives the same events, however many more are asked for" with scenar
     expect run_command("toy V -n 5 --seed 7") == first
     expect run_command("toy V -n 9 --seed 7").stdout.starts_with(first.stdout)
     expect run_command("toy V -n 5 --seed 8").stdout != first.stdout
+  })
+}
+
+// The first version wrote these events, which take every open channel. If this fails, users'
+// samples have changed (rule 6 in NOTES.md), so mend the code and don't record them again.
+test "a known seed gives the events that it always has" with scenarios {
+  with_tool(() => {
+    result = run_command("golden A -p 1,-2,30 -n 3 --seed 4")
+    expect result.stdout == golden_events.utf8_lossy()
   })
 }
 

@@ -1,0 +1,26 @@
+#!/usr/bin/env python3
+"""Checks that the built program's long runs are the first version's, to the last digit.
+
+If this fails, users' samples have changed (rule 6 in NOTES.md), so mend the code and don't record
+them again. A new toolchain can do it too, since its random choices and its ln, exp, sin and cos
+aren't promised to stay the same.
+"""
+import hashlib
+import os
+import subprocess
+from pathlib import Path
+
+TABLE = Path(__file__).parent / "../src/golden/table.txt"
+
+# Each run's arguments, and the first half of its output's SHA-256.
+RUNS = {
+    "A -n 70000": "00976fa1921a14eb0d9e94b73af29e3a",
+    "A -n 5000 -s 7 -p 1,-2,30": "5f5a0d569ce254326897e39500789dc0",
+    "A -n 1000 -s -9223372036854775808 -p 1e25,0,-1e20": "7fb3cacda43717b028e0f2598366b1db",
+    "B -n 1000 -s 9223372036854775807": "1f8b38ec4449037dc5d6a7c1bee5d61d",
+}
+
+for arguments, expected in RUNS.items():
+    command = [os.environ["PROGRAM"], TABLE, *arguments.split(), "-f", "jsonl"]
+    events = subprocess.run(command, check=True, capture_output=True).stdout
+    assert hashlib.sha256(events).hexdigest()[:32] == expected, f"the events of {arguments} changed"
