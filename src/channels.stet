@@ -67,6 +67,10 @@ pub fn Menu.pick(self, edit rng: Rng) -> Size {
   require not @channels.is_empty()
 
   claim result < @channels.size
+  claim Rng.weighted.calls.size == 1
+  claim any Rng.weighted(_, weights) returned drawn {
+    identical(weights, @fractions) and drawn == result
+  }
 
   rng.weighted(@fractions) else panic("a menu's fractions are positive and finite")
 }

@@ -2,7 +2,7 @@
 import random { Rng }
 import vectors { Vec3 }
 import ./catalog { Catalog }
-import ./channels
+import ./channels { Menu }
 import ./motion { Motion }
 import ./plan { Plan }
 
@@ -79,6 +79,13 @@ fn decay(plan: Plan, parent: Particle, position: Size, edit rng: Rng) -> (Size, 
     == plan.catalog.species[parent.species].channels[result.0].daughters
   claim every daughter in result.1 {
     has_its_mass(plan.catalog, daughter) and daughter.decay is none
+  }
+
+  // The channel is the outcome of a single pick, from all of the parent's channels that can happen.
+  claim Menu.pick.calls.size == 1
+  claim any Menu.pick(menu, _) returned picked {
+    menu.is_for(plan.catalog, plan.catalog.species[parent.species])
+      and menu.channels.get(picked) == result.0
   }
 
   entry = plan.entries[parent.species]
