@@ -29,6 +29,7 @@ pub fn generate(plan: Plan, momentum: Vec3<F64>, seed: Int, number: Int) -> Even
   claim result.particles[0].motion.momentum == momentum
   claim every particle in result.particles { has_its_mass(plan.catalog, particle) }
   claim every particle in result.particles { is_finished(plan.catalog, result.particles, particle) }
+  claim is_tree(result.particles)
 
   // The stream is started once, from this seed and this number.
   claim random.stream.calls.size == 1
@@ -42,6 +43,13 @@ pub fn generate(plan: Plan, momentum: Vec3<F64>, seed: Int, number: Int) -> Even
 
   var at = 0
   while at < particles.size {
+    invariant at <= particles.size
+    invariant every i in at..particles.size { particles[i].decay is none }
+    invariant every i in 0..particles.size { has_its_parent(particles, i) }
+    invariant every i in 0..particles.size { has_its_daughters(particles, i) }
+    invariant every particle in particles { has_its_mass(plan.catalog, particle) }
+    invariant every i in 0..at { is_finished(plan.catalog, particles, particles[i]) }
+
     if not plan.catalog.species[particles[at].species].is_stable() {
       (channel, daughters) = decay(plan, particles[at], at, edit rng)
       start = particles.size
@@ -72,13 +80,32 @@ spec fn is_finished(catalog: Catalog, particles: [Particle], particle: Particle)
     }
 }
 
+// Every particle but the first comes from one earlier decay, and the two name each other. So no
+// particle appears from nowhere, and no two decays share a daughter.
+spec fn is_tree(particles: [Particle]) -> Bool {
+  (every at in 0..particles.size { has_its_parent(particles, at) })
+    and (every at in 0..particles.size { has_its_daughters(particles, at) })
+}
+
+spec fn has_its_parent(particles: [Particle], at: Size) -> Bool {
+  particle = particles.get(at) else return false
+  parent = particle.parent else return at == 0
+  parent < at and particles[parent].decay is some(done) and done.start <= at < done.end
+}
+
+spec fn has_its_daughters(particles: [Particle], at: Size) -> Bool {
+  particle = particles.get(at) else return false
+  done = particle.decay else return true
+  done.end <= particles.size and every i in done.start..done.end { particles[i].parent == at }
+}
+
 // Returns the channel and the daughters for the event's particle at `position`.
 fn decay(plan: Plan, parent: Particle, position: Size, edit rng: Rng) -> (Size, List<Particle>) {
   claim channels.can_happen(plan.catalog, plan.catalog.species[parent.species], result.0)
   claim result.1.map(daughter => daughter.species)
     == plan.catalog.species[parent.species].channels[result.0].daughters
   claim every daughter in result.1 {
-    has_its_mass(plan.catalog, daughter) and daughter.decay is none
+    has_its_mass(plan.catalog, daughter) and daughter.decay is none and daughter.parent == position
   }
 
   // The channel is the outcome of a single pick, from all of the parent's channels that can happen.
