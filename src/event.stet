@@ -31,6 +31,9 @@ pub fn generate(plan: Plan, momentum: Vec3<F64>, seed: Int, number: Int) -> Even
   claim every particle in result.particles { is_finished(plan.catalog, result.particles, particle) }
   claim is_tree(result.particles)
 
+  // This holds because `decay` checks each one, and panics if it's off.
+  claim every particle in result.particles { is_conserved(result.particles, particle) }
+
   // The stream is started once, from this seed and this number.
   claim random.stream.calls.size == 1
   claim before random.stream(its_seed, index) { its_seed == seed and index == number }
@@ -49,6 +52,7 @@ pub fn generate(plan: Plan, momentum: Vec3<F64>, seed: Int, number: Int) -> Even
     invariant every i in 0..particles.size { has_its_daughters(particles, i) }
     invariant every particle in particles { has_its_mass(plan.catalog, particle) }
     invariant every i in 0..at { is_finished(plan.catalog, particles, particles[i]) }
+    invariant every particle in particles { is_conserved(particles, particle) }
 
     if not plan.catalog.species[particles[at].species].is_stable() {
       (channel, daughters) = decay(plan, particles[at], at, edit rng)
@@ -99,6 +103,12 @@ spec fn has_its_daughters(particles: [Particle], at: Size) -> Bool {
   done.end <= particles.size and every i in done.start..done.end { particles[i].parent == at }
 }
 
+spec fn is_conserved(particles: [Particle], particle: Particle) -> Bool {
+  done = particle.decay else return true
+  done.start <= done.end <= particles.size
+    and motion.balances(particle.motion, particles[done.start..done.end].map(each => each.motion))
+}
+
 // Returns the channel and the daughters for the event's particle at `position`.
 fn decay(plan: Plan, parent: Particle, position: Size, edit rng: Rng) -> (Size, List<Particle>) {
   claim channels.can_happen(plan.catalog, plan.catalog.species[parent.species], result.0)
@@ -107,6 +117,8 @@ fn decay(plan: Plan, parent: Particle, position: Size, edit rng: Rng) -> (Size, 
   claim every daughter in result.1 {
     has_its_mass(plan.catalog, daughter) and daughter.decay is none and daughter.parent == position
   }
+
+  claim motion.balances(parent.motion, result.1.map(daughter => daughter.motion))
 
   // The channel is the outcome of a single pick, from all of the parent's channels that can happen.
   claim Menu.pick.calls.size == 1

@@ -54,6 +54,13 @@ fn total(motions: [Motion]) -> Vec4<F64> {
   }
 }
 
+// This is README.md's promise, so it has its own copy of the tolerance.
+pub spec fn balances(parent: Motion, daughters: [Motion]) -> Bool {
+  daughters.size <= 1 << 48 and imbalance(parent, daughters) <= 1e-12 * parent.energy
+}
+
 pub fn is_balanced(parent: Motion, daughters: [Motion]) -> Bool {
+  claim result == balances(parent, daughters)
+
   imbalance(parent, daughters) <= tolerance * parent.energy
 }
