@@ -19,6 +19,20 @@ pub data Species {
 }
 
 pub type Catalog { pub readonly species: List<Species> }
+  claim every each in @species { each.is_well_formed(@species.size) }
+
+// The float that the kinematics use is the exact mass, rounded.
+pub spec fn Species.is_well_formed(self, species_count: Int) -> Bool {
+  identical(@rounded_mass, @mass.to_float())
+    and every channel in @channels { channel.is_well_formed(species_count) }
+}
+
+// So is the float that the random choice uses, and there are two or more known daughters.
+pub spec fn Channel.is_well_formed(self, species_count: Int) -> Bool {
+  identical(@rounded_fraction, @fraction.to_float())
+    and @daughters.size >= 2
+    and every id in @daughters { id < species_count }
+}
 
 pub data BadLine { line_number: Int, message: Text }
 
@@ -36,6 +50,9 @@ pub fn parse(text: Str) -> Catalog {
 
   // The particles are read first, so that a decay can name one that's declared below it.
   each_line(text, words => {
+    invariant every each in species { each.is_well_formed(species.size) }
+    invariant every _, id in ids { id < species.size }
+
     if words[0] == "decay" { return }
     particle = parse_particle(words)
     if ids.has(particle.name) {
@@ -47,6 +64,9 @@ pub fn parse(text: Str) -> Catalog {
   })
 
   each_line(text, words => {
+    invariant every each in species { each.is_well_formed(species.size) }
+    invariant every _, id in ids { id < species.size }
+
     if words[0] != "decay" { return }
     (parent, channel) = parse_decay(words, ids)
     species[parent].channels.push(channel)
@@ -82,6 +102,15 @@ fn parse_particle(words: [Str]) -> Species {
 }
 
 fn parse_decay(words: [Str], ids: Map<Text, Size>) -> (Size, Channel) {
+  claim if succeeds {
+    identical(result.1.rounded_fraction, result.1.fraction.to_float())
+      and result.1.daughters.size == words.size - 3
+      and words.size >= 5
+      and every daughter in result.1.daughters {
+        any _, id in ids { id == daughter }
+      }
+  }
+
   [_, parent, fraction_text, _, _, ..] = words
     else fail Mistake { message: "expected `decay PARENT FRACTION` and two or more daughters" }
 

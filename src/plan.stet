@@ -10,6 +10,7 @@ pub type Plan {
   pub readonly start: Size,
   pub readonly entries: List<Entry>,  // one for each of the catalog's species
 }
+  claim @start < @catalog.species.size
   claim @entries.size == @catalog.species.size
   claim every id, entry in @entries { is_entry_for(@catalog, @catalog.species[id], entry) }
 
@@ -35,6 +36,10 @@ pub type Obstacle = no_channel(Size) | massless(Size) | cycle(List<Size>)
 
 pub fn Plan.new(take catalog: Catalog, start: Size) -> Plan {
   require start < catalog.species.size
+
+  claim if succeeds {
+    identical(result.catalog, old catalog) and result.start == start
+  }
 
   entries = catalog.species.map(species => Entry.of(catalog, species))
   check_chains(catalog, entries.map(entry => entry.menu), start)
