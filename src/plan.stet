@@ -34,12 +34,23 @@ pub spec fn are_masses_of(catalog: Catalog, ids: [Size], masses: [F64]) -> Bool 
 // Why a chain can't be finished. Each number is a position in the catalog.
 pub type Obstacle = no_channel(Size) | massless(Size) | cycle(List<Size>)
 
+// The particle isn't stable, and none of its channels can happen.
+pub spec fn is_stuck(catalog: Catalog, id: Size) -> Bool {
+  species = catalog.species.get(id) else return false
+  not species.channels.is_empty()
+    and every at in 0..species.channels.size { not channels.can_happen(catalog, species, at) }
+}
+
 pub fn Plan.new(take catalog: Catalog, start: Size) -> Plan {
   require start < catalog.species.size
 
   claim if succeeds {
     identical(result.catalog, old catalog) and result.start == start
   }
+
+  // It never says that no channel remains while one does.
+  claim if fails Obstacle.no_channel(id) { is_stuck(old catalog, id) }
+  claim if is_stuck(old catalog, start) { fails }
 
   entries = catalog.species.map(species => Entry.of(catalog, species))
   check_chains(catalog, entries.map(entry => entry.menu), start)

@@ -1,3 +1,4 @@
+import random { Rng }
 import ./catalog as catalogs
 
 // Returns what stands in the way of a run that starts with A. A semicolon separates the lines.
@@ -41,4 +42,90 @@ test "a chain that could go round for ever is refused" {
 
   // The way back is closed here, since B is lighter.
   expect obstacle("particle B 9; decay A 1 B g; decay B 1 A g; decay B 1 g g") == "none"
+}
+
+// A plain model of a table. Its particles are named 0, 1 and so on, and a run starts with 0.
+data Line { parent: Int, fraction: Int, daughters: List<Int> }
+data Model { masses: List<Int>, lines: List<Line> }
+
+// The masses are few and small, so that ties, massless particles and cycles are common.
+fn Model.random(edit rng: Rng) -> Model {
+  masses = List.filled_by(5, id => if id == 0 { 4 } else { rng.below(4) })
+  lines = List.filled_by(rng.below(10), _ => {
+    daughters = List.filled_by(rng.between(2, 3), _ => rng.below(5))
+    Line { parent: rng.below(4), fraction: rng.below(4), daughters }
+  })
+
+  Model { masses, lines }
+}
+
+fn Model.table(self) -> Text {
+  var text = ""
+  for id, mass in @masses { text.add("particle {id} {mass}\n") }
+  for line in @lines {
+    text.add("decay {line.parent} {line.fraction} {line.daughters.map(id => "{id}").join(" ")}\n")
+  }
+
+  text
+}
+
+fn Model.daughters_of(self, id: Int) -> List<Int> {
+  @lines
+    .filter(line => line.parent == id and line.fraction > 0)
+    .filter(line => line.daughters.sum(daughter => @masses[daughter]) <= @masses[id])
+    .flat_map(line => line.daughters)
+}
+
+fn Model.descendants_of(self, id: Int) -> Set<Int> {
+  var found = Set.of(@daughters_of(id))
+  for _ in @masses {
+    found.extend(found.keys().flat_map(each => @daughters_of(each)))
+  }
+
+  found
+}
+
+fn Model.is_stuck(self, id: Int) -> Bool {
+  @lines.any(line => line.parent == id) and @daughters_of(id).is_empty()
+}
+
+fn Model.decays_without_mass(self, id: Int) -> Bool {
+  @masses[id] == 0 and not @daughters_of(id).is_empty()
+}
+
+// Checks the plan's verdict on a table against the model's, and returns its name.
+fn checked_verdict(model: Model) -> Text {
+  reached = model.descendants_of(0).keys() + [0]
+  _ = Plan(catalogs.parse(model.table()), 0) catch Obstacle(obstacle) {
+    match obstacle {
+      :no_channel(id) => {
+        expect reached.has(id) and model.is_stuck(id)
+        return "no channel"
+      }
+      :massless(id) => {
+        expect reached.has(id) and model.decays_without_mass(id)
+        return "massless"
+      }
+      :cycle(ids) => {
+        expect reached.has(ids[0])
+        for at, id in ids { expect model.daughters_of(id).has(ids[(at + 1) % ids.size]) }
+        return "cycle"
+      }
+    }
+  }
+
+  for id in reached {
+    expect not model.is_stuck(id) and not model.decays_without_mass(id)
+    expect not model.descendants_of(id).has(id)
+  }
+
+  if reached.size > 2 { "accepted" } else { "trivial" }
+}
+
+test "a run is refused just when a chain from its particle can't end, and for a true reason" {
+  var rng = random.new(1), verdicts = Map<Text, Int>()
+  for _ in 0..5000 { verdicts.increment(checked_verdict(Model.random(edit rng))) }
+  for verdict in ["no channel", "massless", "cycle", "accepted"] {
+    expect (verdicts.get(verdict) else 0) >= 20
+  }
 }
