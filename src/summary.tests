@@ -1,0 +1,69 @@
+import vectors { Vec3, vec3 }
+import ./event as events { Decay, Particle }
+import ./helpers { plan_for }
+import ./motion { Motion }
+
+// Returns the report's lines, with one space between columns.
+fn rows_of(summary: Summary, plan: Plan) -> List<Text> {
+  summary.report(plan, 1).lines().map(line => line.words().list().join(" "))
+}
+
+// B is in only some of the events, and its open channels come after ones that can't happen.
+test "a channel's shares are of its own parent's decays" {
+  plan = plan_for("""
+    particle A 5; particle B 1; particle g 0; particle unseen 2
+    decay A 1 B g; decay A 4 g g; decay unseen 1 g g
+    decay B 7 A g; decay B 0 B g; decay B 1 g g; decay B 3 g g g
+    """)
+  var summary = Summary(plan), two = 0, three = 0
+  for number in 1..=1000 {
+    event = events.generate(plan, Vec3.zero(), 1, number)
+    summary.add(event)
+
+    // An event's size says which way it went.
+    if event.particles.size == 5 { two += 1 }
+    if event.particles.size == 6 { three += 1 }
+  }
+
+  both = two + three
+  photons = 3 * two + 4 * three + 2 * (1000 - both)
+  expect two > 0 and three > 0
+  expect rows_of(summary, plan)[2..14] == [
+    "particle count per event",
+    "A 1000 1.0000 decays",
+    "B {both} {(F64(both) / 1000.0).to_fixed(4)} decays",
+    "g {photons} {(F64(photons) / 1000.0).to_fixed(4)} stable",
+    "",
+    "channel fraction expected observed count",
+    "A -> B g 1 20% {percent(F64(both) / 1000.0)} {both}",
+    "A -> g g 4 80% {percent(F64(1000 - both) / 1000.0)} {1000 - both}",
+    "B -> A g 7 closed 0% 0",
+    "B -> B g 0 0% 0% 0",
+    "B -> g g 1 25% {percent(F64(two) / F64(both))} {two}",
+    "B -> g g g 3 75% {percent(F64(three) / F64(both))} {three}",
+  ]
+}
+
+// Returns a decay of a mass of 10 into two photons, whose energy is off by twice the error.
+fn unbalanced(error: F64) -> Event {
+  decay = Decay { channel: 0, start: 1, end: 3 }
+  particles: List<Particle> = [
+    Particle { species: 0, parent: none, motion: Motion(10.0, Vec3.zero()), decay },
+    Particle { species: 1, parent: 0, motion: Motion(0.0, vec3(5.0 + error, 0.0, 0.0)) },
+    Particle { species: 1, parent: 0, motion: Motion(0.0, vec3(-5.0 - error, 0.0, 0.0)) },
+  ]
+
+  Event { number: 1, particles }
+}
+
+test "the imbalance is the run's worst, as a share of the parent's energy" {
+  plan = plan_for("particle A 10; particle g 0; decay A 1 g g")
+  var summary = Summary(plan)
+  for error in [0.125, -0.25, 0.0] { summary.add(unbalanced(error)) }
+  expect rows_of(summary, plan).has("worst four-momentum imbalance: 0.05 of the parent's energy")
+}
+
+test "a rare channel's share isn't shown as 0" {
+  expect percent(1.25e-9) == "1.25e-07%"
+  expect percent(2.0 / 3.0) == "66.667%"
+}
