@@ -2,6 +2,7 @@
 """Checks the built program's JSON events in exact arithmetic, on hard tables and on large ones."""
 import json
 import os
+import re
 import subprocess
 from fractions import Fraction
 
@@ -20,6 +21,8 @@ decay near 1 half half nu
 decay half 1 e e g
 decay half 1 g g
 """.splitlines()
+
+TREE_LINE = re.compile(r"(\S+)  m=(\S+)  E=(\S+)  p=\((\S+), (\S+), (\S+)\)")
 
 
 def four_momentum(particle):
@@ -46,7 +49,24 @@ def check_event(particles, masses, channels):
             assert abs(part - sum(shares)) <= energy / 10**14, particle
 
 
-def check_run(table, start, momentum, count):
+def check_trees(text, events):
+    """Checks that the trees have the same particles as the JSON, to the last digit."""
+    lines = iter(text.splitlines())
+    for number, particles in enumerate(events, 1):
+        assert next(lines) == f"event {number}"
+        waiting = [(particles[0], 0)]
+        while waiting:
+            particle, depth = waiting.pop()
+            line = next(lines)
+            name, *numbers = TREE_LINE.fullmatch(line, 3 * depth).groups()
+            expected = [particle["mass"], particle["energy"], *particle["momentum"]]
+            assert name == particle["name"] and list(map(float, numbers)) == expected, line
+            waiting += [(particles[at], depth + 1) for at in reversed(particle["daughters"])]
+        assert next(lines) == ""
+    assert next(lines, None) is None
+
+
+def check_run(table, start, momentum, count, with_trees=True):
     masses, channels = {}, {}
     for kind, name, number, *daughters in (line.split() for line in table if line):
         if kind == "particle":
@@ -56,15 +76,19 @@ def check_run(table, start, momentum, count):
 
     with open("table", "w") as file:
         file.write("\n".join(table))
-    options = ["-p", momentum, "-n", str(count), "-f", "jsonl", "-o", "events"]
-    subprocess.run([os.environ["PROGRAM"], "table", start, *options], check=True, capture_output=True)
+    command = [os.environ["PROGRAM"], "table", start, "-p", momentum, "-n", str(count)]
+    subprocess.run([*command, "-f", "jsonl", "-o", "events"], check=True, capture_output=True)
     with open("events") as file:
-        events = [json.loads(line, parse_int=read_int)["particles"] for line in file]
+        records = [json.loads(line, parse_int=read_int) for line in file]
 
-    assert len(events) == count
+    assert [record["event"] for record in records] == list(range(1, count + 1))
+    events = [record["particles"] for record in records]
     for particles in events:
         assert particles[0]["momentum"] == [float(part) for part in momentum.split(",")]
         check_event(particles, masses, channels)
+
+    if with_trees:
+        check_trees(subprocess.run(command, check=True, capture_output=True).stdout.decode(), events)
 
 
 def read_int(text):
@@ -79,13 +103,17 @@ for momentum in ["0,0,0", "1e-60,0,0", "30,-40,120", "1e9,2e9,-3e9", "1e25,-1e25
 extremes = ["particle A 1e25", "particle B 3e-60", "particle c 1e-60", "particle g 0"]
 check_run(extremes + ["decay A 1 B B g", "decay B 1 c c g"], "A", "1e25,0,1", 300)
 
+# Energies so small that the proved bound on E² - p² says nothing of them.
+for momentum in ["0,0,0", "1e-60,-2e-60,0", "0,0,1e-40"]:
+    check_run(extremes + ["decay B 1 c c g", "decay B 1 c g"], "B", momentum, 300)
+
 # A channel with 30 daughters.
 check_run(["particle A 10", "particle b 0.14", "decay A 1" + " b" * 30], "A", "0,0,1e3", 20)
 
-# A chain that's 20,000 decays long.
+# A chain that's 20,000 decays long. Its tree would be mostly margins, at 1 GB.
 ladder = [f"particle L{level} 1000.{level:05}" for level in range(20_001)] + ["particle g 0"]
 ladder += [f"decay L{level + 1} 1 L{level} g" for level in range(20_000)]
-check_run(ladder, "L20000", "1,2,3", 1)
+check_run(ladder, "L20000", "1,2,3", 1, with_trees=False)
 
 # A tree of 32,767 particles.
 tree = [f"particle T{level} {3**level}" for level in range(15)]
