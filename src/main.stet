@@ -71,6 +71,11 @@ fn check_is_not_table(out: cli.File, table: cli.File) {
 }
 
 fn run(options: Options) {
+  // The events are numbered from 1, with none skipped or repeated, and all have the user's seed.
+  claim before events.generate(_, _, seed, number) {
+    seed == options.seed and number == events.generate.calls.size + 1
+  }
+
   momentum = parse_momentum(options.momentum)
   plan = read_plan(options.table, options.particle)
   if options.out is some(out) { check_is_not_table(out, options.table) }

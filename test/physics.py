@@ -110,7 +110,7 @@ for momentum in ["0,0,0", "1e-60,-2e-60,0", "0,0,1e-40"]:
 # A channel with 30 daughters.
 check_run(["particle A 10", "particle b 0.14", "decay A 1" + " b" * 30], "A", "0,0,1e3", 20)
 
-# A chain that's 20,000 decays long. Its tree would be mostly margins, at 1 GB.
+# A chain that's 20,000 decays long. Its tree would be mostly margins, and over 1 GB.
 ladder = [f"particle L{level} 1000.{level:05}" for level in range(20_001)] + ["particle g 0"]
 ladder += [f"decay L{level + 1} 1 L{level} g" for level in range(20_000)]
 check_run(ladder, "L20000", "1,2,3", 1, with_trees=False)
