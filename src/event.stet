@@ -46,12 +46,13 @@ pub fn generate(plan: Plan, momentum: Vec3<F64>, seed: Int, number: Int) -> Even
 
   var at = 0
   while at < particles.size {
+    // The particles before `at` are finished and the rest are waiting, in what's already a tree.
+    // The prover can find this by itself, but only by a long search.
     invariant at <= particles.size
-    invariant every i in at..particles.size { particles[i].decay is none }
-    invariant every i in 0..particles.size { has_its_parent(particles, i) }
-    invariant every i in 0..particles.size { has_its_daughters(particles, i) }
-    invariant every particle in particles { has_its_mass(plan.catalog, particle) }
-    invariant every i in 0..at { is_finished(plan.catalog, particles, particles[i]) }
+      and (every i in 0..at { is_finished(plan.catalog, particles, particles[i]) })
+      and (every i in at..particles.size { particles[i].decay is none })
+      and is_tree(particles)
+
     invariant every particle in particles { is_conserved(particles, particle) }
 
     if not plan.catalog.species[particles[at].species].is_stable() {
