@@ -55,18 +55,37 @@ of its number of daughters, to a few milliseconds for 20 and a third of a second
 ## What's proved, checked and tested
 
 Proved of every event that's generated, for the table as it was read:
-- No decay has daughters that outweigh the parent, or a fraction of 0. Each particle chooses from all
-  of its other channels, listed once each with the table's fraction.
+- No decay has daughters that outweigh the parent, or a fraction of 0.
+- A particle's channel is the outcome of one weighted draw among all of its other channels, listed
+  once each with the table's fraction, rounded to a float.
 - Only stable particles are left. Every other one has exactly the daughters of one of its channels.
+- The event is a tree. Every particle but the first comes from one decay, and names that parent.
 - Every particle has its table mass, rounded to a float, at any speed. Its E² − p² is that mass
-  squared to within 2e-15 of E², plus 1e-50.
+  squared to within 2e-15 of E², plus 1e-50. That says nothing at energies below 1e-25.
+
+Proved of a run:
+- Its events are generated in order from 1, and each starts one random stream, from your seed and its
+  own number. Generating an event uses no clock, file or other outside source.
+- A particle that's refused for having no channel left really has none, and a starting particle that
+  has none is always refused.
 
 Checked at run time, on every decay: energy and each component of momentum balance to within 1e-12
-of the parent's energy. If they didn't, the program would stop. The summary gives the worst case,
-which is usually below 1e-15.
+of the parent's energy. If they didn't, the program would stop. It's proved that every decay in an
+event has passed this check, but not that the check will pass, and its sums are only tested. The
+summary gives the worst case, which is usually below 1e-15.
 
 Only tested:
-- reading the table and rounding its numbers, and writing the events and the summary
-- that the random choice follows the fractions, and that a seed repeats its events
-- boosts, directions and phase space, against known spectra and the method of Raubold and Lynch
-- the refusal when no channel remains, or when a chain might never end
+- reading the table and the options, and that a number is rounded to the nearest float
+- that channels are taken at their odds, in whole events and in every generation
+- that daughters favor no direction, plane or handedness in their parent's frame
+- boosts and phase space, against known spectra and angles, and the method of Raubold and Lynch
+- that decays are independent, within an event, between events and between seeds, and that a few
+  chosen seeds share no event. The safe range of seeds above was worked out by hand.
+- that a seed repeats its events, and that known seeds give the first version's, to the last digit
+- which particles a chain can reach, and so the refusal of a dead end further down, a massless parent
+  or a chain that might never end, against a plain model. That an event gets finished isn't proved.
+- E² − p² at the smallest energies
+- writing the events and the summary
+
+The statistical tests have fixed seeds, and mostly 4,000 to 10,000 events. They'd notice a bias of a
+few percent, and could miss a smaller one.
