@@ -10,9 +10,9 @@
   end, so a run that could reach it is refused. So is one that could reach a massless particle with
   an open channel, since that has no rest frame.
 - **Must every two seeds give separate samples?** A rare pair of far-apart seeds doesn't: event 1 of
-  seed 8709371129873690709 is event 2 of seed 1. Each event moves the library's seed on by that fixed
-  step, modulo 2^64, and README.md's safe range is worked out from it. Mending this would change every
-  seed's events, against rule 6, so it's left.
+  seed 8709371129873690709 is event 2 of seed 1. Adding the difference of those two to any seed,
+  modulo 2^64, shifts its run by one event, and README.md's safe range is worked out from that.
+  Mending it would change users' samples, against rule 6, so it's left.
 
 ## Rules that must always hold
 1. Energy and momentum balance at every decay, within rounding error.

@@ -38,6 +38,9 @@ pub fn generate(plan: Plan, momentum: Vec3<F64>, seed: Int, number: Int) -> Even
   claim random.stream.calls.size == 1
   claim before random.stream(its_seed, index) { its_seed == seed and index == number }
 
+  // Each decay is drawn once, so none is thrown away and tried again.
+  claim decay.calls.size == result.particles.count(particle => particle.decay is not none)
+
   var rng = random.stream(seed, number)
   mass = plan.catalog.species[plan.start].rounded_mass
   var particles: List<Particle> = [
@@ -53,7 +56,11 @@ pub fn generate(plan: Plan, momentum: Vec3<F64>, seed: Int, number: Int) -> Even
       and (every i in at..particles.size { particles[i].decay is none })
       and is_tree(particles)
 
-    invariant every particle in particles { is_conserved(particles, particle) }
+    // Later decays only add particles at the end, so an earlier one stays balanced.
+    invariant every i in 0..at { is_conserved(particles, particles[i]) }
+
+    // The particles that are waiting haven't had their draw.
+    invariant decay.calls.size == particles.count(particle => particle.decay is not none)
 
     if not plan.catalog.species[particles[at].species].is_stable() {
       (channel, daughters) = decay(plan, particles[at], at, edit rng)
