@@ -46,6 +46,11 @@ test "each mistake is reported with its line" {
   expect mistake_in("decay A 1 A C") == "3: C has no `particle` line"
 }
 
+test "a comment can't swallow the lines that follow a lone CR" {
+  message = "3: a line has to end in LF or CR LF, but this one has another kind of line break"
+  expect mistake_in("particle g 0  # photon\rdecay A 1 g g\r") == message
+}
+
 test "a damaged table is read or refused, with no panic or hang" (position: u16, new_byte: u8?) {
   var input = copy pions.bytes
   index = Int(position) % input.size
