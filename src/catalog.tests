@@ -51,6 +51,37 @@ test "a comment can't swallow the lines that follow a lone CR" {
   expect mistake_in("particle g 0  # photon\rdecay A 1 g g\r") == message
 }
 
+// These are all of Unicode's line breaks, and an editor may start a new line at any of them.
+table LineEnd | chars: Str {
+  lf          | "\n"
+  cr_lf       | "\r\n"
+  cr          | "\r"
+  vt          | "\u{b}"
+  ff          | "\u{c}"
+  next_line   | "\u{85}"
+  line        | "\u{2028}"
+  paragraph   | "\u{2029}"
+}
+
+// One of the lines gets an ending of any kind.
+test "a table is read as its author sees it, or is refused" (comments: [Bool; 8], crs: [Bool; 8]) {
+  odd_at = each(0..8)
+  odd_end = each(LineEnd.all)
+  var text = ""
+  for at, line in pions.lines() {
+    end = if at == odd_at { odd_end } else if crs[at] { LineEnd.cr_lf } else { LineEnd.lf }
+    text.add("{line}{if comments[at] { " # π⁰ → γγ,\tPDG" } else { "" }}{end.chars}")
+  }
+
+  catalog = parse(text) catch refusal {
+    expect odd_end is not :lf | :cr_lf
+    expect refusal.line_number == odd_at + 1
+    return
+  }
+
+  expect catalog.species == parse(pions).species
+}
+
 test "a damaged table is read or refused, with no panic or hang" (position: u16, new_byte: u8?) {
   var input = copy pions.bytes
   index = Int(position) % input.size
