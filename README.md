@@ -38,6 +38,9 @@ Lines may come in any order. A particle with no `decay` line is stable. Fraction
 needn't add up to 1. Use any one unit for masses and momenta, with c = 1. A number may be up to 1e25,
 with up to 60 decimal places. Masses are compared exactly as written, so 0.3 can decay to 0.1 and 0.2.
 
+A `#` begins a comment, even inside a word. The file is UTF-8, and its lines end in LF or CR LF. Any
+other line break, such as CR alone, is refused.
+
 ## The events
 
 Each line of `jsonl` is `{"event":1,"particles":[…]}`, and each particle is like this one. An id is a

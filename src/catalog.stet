@@ -78,6 +78,12 @@ pub fn parse(text: Str) -> Catalog {
 // Passes on the words of each line that has any, and adds the line's number to a mistake.
 fn each_line(text: Str, handle: fn([Str]) fails Mistake) {
   for index, line in text.trim_prefix("\u{feff}").lines() {
+    // Editors disagree on whether these end a line, and so on where a comment ends.
+    if line.trim().char_list().any(char => is_odd_line_break(char)) {
+      message = "a line has to end in LF or CR LF, but this one has another kind of line break"
+      fail BadLine { line_number: index + 1, message }
+    }
+
     (content, _) = line.cut('#')
     words = content.words().list()
     if words.is_empty() { continue }
@@ -85,6 +91,10 @@ fn each_line(text: Str, handle: fn([Str]) fails Mistake) {
       fail BadLine { line_number: index + 1, message: mistake.message }
     }
   }
+}
+
+fn is_odd_line_break(char: Char) -> Bool {
+  char is '\r' | '\u{b}' | '\u{c}' | '\u{85}' | '\u{2028}' | '\u{2029}'
 }
 
 fn parse_particle(words: [Str]) -> Species {
