@@ -69,6 +69,12 @@ test "the events can go to a file, but not over the table" with scenarios {
   })
 }
 
+test "the summary stays out of the events when --out is standard output" with scenarios {
+  with_tool(() => {
+    expect run_command("toy V -n 3 -f jsonl -o /dev/stdout") == run_command("toy V -n 3 -f jsonl")
+  })
+}
+
 test "whatever fails, a file has all of the events or is as it was" with scenarios {
   with_tool(() => check_all_or_nothing("toy V -n 3 -o bad"))
 }
