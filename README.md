@@ -15,9 +15,9 @@ each event's tree, in the laboratory's frame, and a summary of counts. Spin is i
 | `-f`, `--format NAME` | `tree` to read, or `jsonl` to analyze | `tree` |
 | `-o`, `--out FILE` | where the events go. `/dev/null` leaves just the summary | standard output |
 
-The summary goes to standard error, or with `--out` to standard output. The exit code is 1 if a chain
-couldn't be finished, as when no channel remains, 2 for a bad table or option, and 3 if the output
-couldn't be written.
+The summary goes to standard error, or to standard output if `--out` sends the events elsewhere. The
+exit code is 1 if a chain couldn't be finished, as when no channel remains, 2 for a bad table or
+option, and 3 if the output couldn't be written.
 
 Seeds that are less than 1e10 apart give separate samples, of up to a billion events each. Seeds that
 are further apart nearly always do too, but a rare pair gives the same events under other numbers.

@@ -70,6 +70,10 @@ fn check_is_not_table(out: cli.File, table: cli.File) {
   if is_table { fail Failure.bad_input("--out would overwrite the table") }
 }
 
+fn is_stdout(out: cli.File) -> Bool {
+  io.is_same_file(out.path(), "/dev/stdout") catch e { fail Failure.write_failed("{e}") }
+}
+
 fn run(options: Options) {
   // The events are numbered from 1, with none skipped or repeated, and all have the user's seed.
   claim before events.generate(_, _, seed, number) {
@@ -79,6 +83,9 @@ fn run(options: Options) {
   momentum = parse_momentum(options.momentum)
   plan = read_plan(options.table, options.particle)
   if options.out is some(out) { check_is_not_table(out, options.table) }
+
+  // This is asked first, since saving the events replaces their file.
+  is_stdout_free = options.out is some(out) and not is_stdout(out)
 
   var summary = Summary(plan)
   io.save_or_print(options.out?.path(), add => {
@@ -93,7 +100,7 @@ fn run(options: Options) {
 
   // The summary stays out of the stream that has the events.
   counts = summary.report(plan, options.seed)
-  if options.out is none { return io.print_error(counts.trim_end()) }
+  if not is_stdout_free { return io.print_error(counts.trim_end()) }
   io.write_stdout(counts) catch e { fail Failure.write_failed("couldn't write the summary: {e}") }
 }
 

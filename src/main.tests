@@ -27,6 +27,7 @@ fn with_tool(scene: fn()) {
     ("toy", toy),
     ("bad", "particle A 1\nparticle B x\n"),
     ("golden", golden_table),
+    ("/dev/stdout", ""),  // A real machine has this, but the simulated one doesn't by itself.
   ]
   scenarios.run(main, autostart: false, files: files, scene)
 }
