@@ -32,6 +32,9 @@ mv out first
 expect_exit 0 "$PROGRAM" table pi0 -n 100 -p 1,2,3 --seed 5
 cmp first out
 
+# /dev/full acts as a full disk, so the summary is lost.
+expect_exit 3 sh -c '"$PROGRAM" table pi0 2> /dev/full'
+
 expect_exit 1 "$PROGRAM" table light
 expect_text err 'no decay channel remains for light'
 
