@@ -4,6 +4,7 @@
 // summary.
 import cli
 import io
+import unix
 import vectors { Vec3, vec3 }
 import ./catalog as catalogs
 import ./event as events
@@ -79,6 +80,10 @@ fn run(options: Options) {
   claim before events.generate(_, _, seed, number) {
     seed == options.seed and number == events.generate.calls.size + 1
   }
+
+  // A run only succeeds if the system has accepted its events and its summary.
+  claim if succeeds { io.save_or_print returned _ }
+  claim if succeeds { io.write_stdout returned _ or Stderr.write returned :done }
 
   momentum = parse_momentum(options.momentum)
   plan = read_plan(options.table, options.particle)
