@@ -105,8 +105,11 @@ fn run(options: Options) {
 
   // The summary stays out of the stream that has the events.
   counts = summary.report(plan, options.seed)
-  if not is_stdout_free { return io.print_error(counts.trim_end()) }
-  io.write_stdout(counts) catch e { fail Failure.write_failed("couldn't write the summary: {e}") }
+  if is_stdout_free {
+    io.write_stdout(counts) catch e { fail Failure.write_failed("couldn't write the summary: {e}") }
+  } else if Stderr.write(counts) is :failed(_) {
+    fail Failure.write_failed("couldn't write the summary to standard error")
+  }
 }
 
 fn report(exit_code: u8, message: Str) -> u8 {
