@@ -52,15 +52,15 @@ Both formats give every digit of a 64-bit float. Near light speed, take the mass
 E² − p² is only good to about 1e-15 of E², so it says nothing once E is some 1e7 times the mass.
 
 Three or more daughters are spread evenly over Lorentz-invariant phase space, and events are
-unweighted. The sample table runs at over 100,000 events a second. A decay's cost grows as the cube
-of its number of daughters, to a few milliseconds for 20 and a third of a second for 100.
+unweighted. The sample table runs at about 100,000 events a second. A decay's cost grows as the cube
+of its number of daughters, to a few milliseconds for 20 and about half a second for 100.
 
 ## What's proved, checked and tested
 
 Proved of every event that's generated, for the table as it was read:
 - No decay has daughters that outweigh the parent, or a fraction of 0.
-- A particle's channel is the outcome of one weighted draw among all of its other channels, listed
-  once each with the table's fraction, rounded to a float.
+- A particle's channel is the outcome of one weighted draw. Every channel that the rule above allows
+  is in that draw once, with the table's fraction, rounded to a float.
 - Only stable particles are left. Every other one has exactly the daughters of one of its channels.
 - The event is a tree. Every particle but the first comes from one decay, and names that parent.
 - Every particle has its table mass, rounded to a float, at any speed. Its E² − p² is that mass
@@ -68,14 +68,17 @@ Proved of every event that's generated, for the table as it was read:
 
 Proved of a run:
 - Its events are generated in order from 1, and each starts one random stream, from your seed and its
-  own number. Generating an event uses no clock, file or other outside source.
+  own number. Generating an event uses no clock, file or other outside source. That all of an
+  event's draws come from its stream is only tested.
 - A particle that's refused for having no channel left really has none, and a starting particle that
   has none is always refused.
+- It only succeeds if its events and its summary were both written without an error.
 
 Checked at run time, on every decay: energy and each component of momentum balance to within 1e-12
-of the parent's energy. If they didn't, the program would stop. It's proved that every decay in an
-event has passed this check, but not that the check will pass, and its sums are only tested. The
-summary gives the worst case, which is usually below 1e-15.
+of the parent's energy in the laboratory. If they didn't, the program would stop. It's proved that
+every decay in an event has passed this check, but not that the check will pass, and its sums are
+only tested. The summary gives the worst case, which is usually below 1e-15. Once a parent's energy
+is 1e12 times its mass, the check is too coarse to see the daughters' sideways motion.
 
 Only tested:
 - reading the table and the options, and that a number is rounded to the nearest float
@@ -88,7 +91,7 @@ Only tested:
 - which particles a chain can reach, and so the refusal of a dead end further down, a massless parent
   or a chain that might never end, against a plain model. That an event gets finished isn't proved.
 - E² − p² at the smallest energies
-- writing the events and the summary
+- what's written for the events and the summary, where each goes, and the exit codes
 
 The statistical tests have fixed seeds, and mostly 4,000 to 10,000 events. They'd notice a bias of a
 few percent, and could miss a smaller one.
