@@ -13,6 +13,14 @@
   seed 8709371129873690709 is event 2 of seed 1. Adding the difference of those two to any seed,
   modulo 2^64, shifts its run by one event, and README.md's safe range is worked out from that.
   Mending it would change users' samples, against rule 6, so it's left.
+- **Is it enough that the mass has its own field near light speed?** A 1e6 GeV electron is written
+  with its right mass, but its E² − p² comes to 0, since 64-bit floats can't tell E from p there. An
+  analysis that rebuilds masses from four-momenta would need more digits, computed and written.
+- **Are decays into many daughters fast enough?** A million decays take about 10 minutes with 10
+  daughters, and over an hour with 20. A faster method would change users' samples, against rule 6.
+- **Should Ctrl-C clean up after `--out`?** The old file is kept whole, but the events so far stay
+  beside it in a hidden `.NAME.….saving~`, at some 100 MB for each second of the run, until the next
+  run with that `--out`. The command could catch the signal and remove that file.
 
 ## Rules that must always hold
 1. Energy and momentum balance at every decay, within rounding error.
@@ -24,6 +32,7 @@
 7. Daughters favor no direction in the parent's frame, and fill their phase space evenly.
 8. Every decay is independent of the others, in its event and in my run. Different seeds give me
    separate samples, within the range that README.md gives.
+9. If the command succeeds, my events and my summary were both written, each to its own stream.
 
 ## Other rules
 - If all of a particle's open channels have a fraction of 0, no channel remains.
