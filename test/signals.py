@@ -1,6 +1,7 @@
 #!/usr/bin/env python3
 """Stops the built program with signals, and checks how it ends and what it leaves."""
 import os
+import select
 import signal
 import subprocess
 import tempfile
@@ -13,15 +14,20 @@ SAMPLE = [Path(__file__).parent / "../examples/mesons.txt", "B0", "-p", "0,0,50"
 ENDLESS = SAMPLE + ["-n", "100000000"]
 OLD = b"the events of an earlier run\n"
 
+# One decay of A would take far longer than this test, and the events of a have no decay at all.
+Path("crowd").write_text("particle A 5000\nparticle a 1\ndecay A 1" + " a" * 2000)
+SLOW = ["crowd", "A", "-n", "100"]
+STABLE = ["crowd", "a", "-n", "100000000"]
+
 
 @contextmanager
-def running(arguments):
+def running(arguments, ignored=None, stdout=subprocess.PIPE):
     def set_signals():
         for each in SIGNALS:
-            signal.signal(each, signal.SIG_DFL)
+            signal.signal(each, signal.SIG_IGN if each == ignored else signal.SIG_DFL)
 
     command = [os.environ["PROGRAM"], *arguments]
-    streams = dict(stdout=subprocess.PIPE, stderr=subprocess.PIPE)
+    streams = dict(stdout=stdout, stderr=subprocess.PIPE)
     with subprocess.Popen(command, preexec_fn=set_signals, **streams) as run:
         try:
             yield run
@@ -47,20 +53,144 @@ def wait_for_hidden_file(folder):
         time.sleep(0.001)
 
 
+def wait_until_full(pipe):
+    assert select.select([pipe], [], [], 20)[0], "the run never began to write"
+    time.sleep(0.1)
+
+
+def send_until_exit(run, sent):
+    deadline = time.monotonic() + 20
+    while run.poll() is None:
+        assert time.monotonic() < deadline, "the run never ended"
+        run.send_signal(sent)
+        time.sleep(0.001)
+
+
 def expect_quiet_stop(run, sent):
     run.send_signal(sent)
     assert run.wait(timeout=1) == -sent, f"{sent.name} ended it with {run.returncode}"
     assert run.stderr.read() == b"", sent.name
 
 
-def check_stopped_save(sent):
-    folder = new_folder({"ev": OLD})
-    with running(ENDLESS + ["-o", folder / "ev"]) as run:
+# Returns the file, the summary and the duration of a run that's left alone.
+def undisturbed(arguments):
+    folder, start = new_folder({}), time.monotonic()
+    with running(arguments + ["-o", folder / "ev"]) as run:
+        summary, _ = run.communicate()
+    assert run.returncode == 0
+    return files_in(folder), summary, time.monotonic() - start
+
+
+def check_stopped_save(sent, arguments, files):
+    folder = new_folder(files)
+    with running(arguments + ["-o", folder / "ev"]) as run:
         wait_for_hidden_file(folder)
+        time.sleep(0.05)
         expect_quiet_stop(run, sent)
         assert run.stdout.read() == b"", sent.name
-    assert files_in(folder) == {"ev": OLD}, f"{sent.name} left {os.listdir(folder)}"
+    assert files_in(folder) == files, f"{sent.name} left {os.listdir(folder)}"
 
+
+def check_save_through_link(sent, files):
+    folder, link = new_folder(files), new_folder({}) / "link"
+    link.symlink_to(folder.resolve() / "ev")
+    with running(ENDLESS + ["-o", link]) as run:
+        wait_for_hidden_file(folder)
+        expect_quiet_stop(run, sent)
+    assert files_in(folder) == files and os.listdir(link.parent) == ["link"], sent.name
+
+
+def check_save_over_stdout(sent):
+    folder = new_folder({"ev": OLD})
+    with open(folder / "ev", "ab") as file:
+        with running(ENDLESS + ["-o", folder / "ev"], stdout=file) as run:
+            wait_for_hidden_file(folder)
+            expect_quiet_stop(run, sent)
+    assert files_in(folder) == {"ev": OLD}, sent.name
+
+
+def check_repeated_signal(sent):
+    folder = new_folder({})
+    with running(SLOW + ["-o", folder / "ev"]) as run:
+        wait_for_hidden_file(folder)
+        send_until_exit(run, sent)
+    assert run.returncode == -sent and files_in(folder) == {}, sent.name
+
+
+# The signals come closest together near the end, where the file is replaced.
+def check_any_moment(sent):
+    arguments = SAMPLE + ["-n", "1000"]
+    whole, summary, duration = undisturbed(arguments)
+    for percent in [*range(0, 70, 5), *range(70, 120)]:
+        folder = new_folder({"ev": OLD})
+        with running(arguments + ["-o", folder / "ev"]) as run:
+            time.sleep(duration * percent / 100)
+            run.send_signal(sent)
+            printed, errors = run.communicate(timeout=20)
+        assert errors == b"", errors
+        assert (run.returncode, files_in(folder), printed) in [
+            (-sent, {"ev": OLD}, b""),
+            (-sent, whole, b""),
+            (-sent, whole, summary),
+            (0, whole, summary),
+        ], f"{sent.name} at {percent}% gave {run.returncode} and left {os.listdir(folder)}"
+        (folder / "ev").unlink()
+
+
+# nohup starts a run with SIGHUP ignored, and a script's `&` does the same for Ctrl-C.
+def check_ignored_signal(sent):
+    arguments = SAMPLE + ["-n", "5000"]
+    whole, summary, _ = undisturbed(arguments)
+    folder = new_folder({"ev": OLD})
+    with running(arguments + ["-o", folder / "ev"], ignored=sent) as run:
+        send_until_exit(run, sent)
+        assert run.returncode == 0 and run.stdout.read() == summary, sent.name
+    assert files_in(folder) == whole, sent.name
+
+    for other in set(SIGNALS) - {sent}:
+        with running(ENDLESS + ["-o", folder / "ev"], ignored=sent) as run:
+            wait_for_hidden_file(folder)
+            expect_quiet_stop(run, other)
+        assert files_in(folder) == whole, other.name
+
+
+def check_unread_stdout(sent, options):
+    with running(ENDLESS + options) as run:
+        wait_until_full(run.stdout)
+        expect_quiet_stop(run, sent)
+
+
+def check_unread_named_pipe(sent):
+    pipe = new_folder({}) / "pipe"
+    os.mkfifo(pipe)
+    with running(ENDLESS + ["-o", pipe]) as run:
+        time.sleep(0.1)  # It waits for a reader to open the pipe.
+        expect_quiet_stop(run, sent)
+    with running(ENDLESS + ["-o", pipe]) as run, open(pipe, "rb") as reader:
+        wait_until_full(reader)
+        expect_quiet_stop(run, sent)
+
+
+def check_reader_leaves(options):
+    with running(ENDLESS + options) as run:
+        run.stdout.readline()
+        run.stdout.close()
+        assert run.wait(timeout=20) == -signal.SIGPIPE and run.stderr.read() == b"", run.returncode
+
+
+for options in [[], ["-o", "/dev/stdout"]]:
+    check_reader_leaves(options)
+    for sent in SIGNALS:
+        check_unread_stdout(sent, options)
 
 for sent in SIGNALS:
-    check_stopped_save(sent)
+    check_unread_named_pipe(sent)
+    for files in [{"ev": OLD}, {}]:
+        check_stopped_save(sent, ENDLESS, files)
+        check_stopped_save(sent, SLOW, files)
+        check_stopped_save(sent, STABLE, files)
+        check_save_through_link(sent, files)
+    check_save_over_stdout(sent)
+    check_repeated_signal(sent)
+    check_any_moment(sent)
+    check_ignored_signal(sent)
