@@ -22,6 +22,17 @@ option, and 3 if the output couldn't be written.
 Seeds that are less than 1e10 apart give separate samples, of up to a billion events each. Seeds that
 are further apart nearly always do too, but a rare pair gives the same events under other numbers.
 
+## Stopping a run
+
+Ctrl-C, SIGTERM or SIGHUP ends a run by that same signal, with no summary if it's unfinished. The
+`--out` file is as it was, or whole if it had just been completed, and nothing is left beside it. A
+signal that the run was started to ignore, as `nohup` does with SIGHUP, stays ignored.
+
+SIGKILL (`kill -9`) can't be caught. It doesn't harm the `--out` file, but it leaves the events so far
+beside it, in a hidden `.NAME.….saving~` that grows by 100 MB or more for each second of the run. So
+can any other fatal signal, a crash or a power cut. Remove that file yourself, or run again with the
+same `--out`.
+
 ## The table
 
     # particle NAME MASS
@@ -73,6 +84,7 @@ Proved of a run:
 - A particle that's refused for having no channel left really has none, and a starting particle that
   has none is always refused.
 - It only succeeds if its events and its summary were both written without an error.
+- It makes no summary until its events have been written.
 
 Checked at run time, on every decay: energy and each component of momentum balance to within 1e-12
 of the parent's energy in the laboratory. If they didn't, the program would stop. It's proved that
@@ -92,6 +104,7 @@ Only tested:
   or a chain that might never end, against a plain model. That an event gets finished isn't proved.
 - E² − p² at the smallest energies
 - what's written for the events and the summary, where each goes, and the exit codes
+- how a signal ends a run, and what that leaves, on the built program
 
 The statistical tests have fixed seeds, and mostly 4,000 to 10,000 events. They'd notice a bias of a
 few percent, and could miss a smaller one.

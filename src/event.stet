@@ -5,6 +5,7 @@ import ./catalog { Catalog }
 import ./channels { Menu }
 import ./motion { Motion }
 import ./plan { Plan }
+import ./stopping { never_stop }
 
 // The starting particle comes first, and each generation follows the one before it.
 pub data Event { number: Int, particles: List<Particle> }
@@ -24,22 +25,42 @@ pub data Decay {
 }
 
 // Each event has its own stream of random numbers, so it doesn't depend on the others in a run.
-pub fn generate(plan: Plan, momentum: Vec3<F64>, seed: Int, number: Int) -> Event uses nothing {
-  claim result.particles.size > 0 and result.particles[0].species == plan.start
-  claim result.particles[0].motion.momentum == momentum
-  claim every particle in result.particles { has_its_mass(plan.catalog, particle) }
-  claim every particle in result.particles { is_finished(plan.catalog, result.particles, particle) }
-  claim is_tree(result.particles)
+// An event can take minutes, so `checkpoint` is called at each step, and may fail to abandon it.
+pub fn generate<E>(
+  plan: Plan,
+  momentum: Vec3<F64>,
+  seed: Int,
+  number: Int,
+  checkpoint: fn() fails E = never_stop,
+) -> Event uses nothing {
+  claim if succeeds {
+    result.particles.size > 0 and result.particles[0].species == plan.start
+  }
+
+  claim if succeeds { result.particles[0].motion.momentum == momentum }
+  claim if succeeds {
+    every particle in result.particles { has_its_mass(plan.catalog, particle) }
+  }
+
+  claim if succeeds {
+    every particle in result.particles { is_finished(plan.catalog, result.particles, particle) }
+  }
+
+  claim if succeeds { is_tree(result.particles) }
 
   // This holds because `decay` checks each one, and panics if it's off.
-  claim every particle in result.particles { is_conserved(result.particles, particle) }
+  claim if succeeds {
+    every particle in result.particles { is_conserved(result.particles, particle) }
+  }
 
   // The stream is started once, from this seed and this number.
   claim random.stream.calls.size == 1
   claim before random.stream(its_seed, index) { its_seed == seed and index == number }
 
   // Each decay is drawn once, so none is thrown away and tried again.
-  claim decay.calls.size == result.particles.count(particle => particle.decay is not none)
+  claim if succeeds {
+    decay.calls.size == result.particles.count(particle => particle.decay is not none)
+  }
 
   var rng = random.stream(seed, number)
   mass = plan.catalog.species[plan.start].rounded_mass
@@ -62,8 +83,9 @@ pub fn generate(plan: Plan, momentum: Vec3<F64>, seed: Int, number: Int) -> Even
     // The particles that are waiting haven't had their draw.
     invariant decay.calls.size == particles.count(particle => particle.decay is not none)
 
+    checkpoint()
     if not plan.catalog.species[particles[at].species].is_stable() {
-      (channel, daughters) = decay(plan, particles[at], at, edit rng)
+      (channel, daughters) = decay(plan, particles[at], at, edit rng, checkpoint)
       start = particles.size
       particles.extend(daughters)
       particles[at].decay = Decay { channel, start, end: particles.size }
@@ -118,26 +140,47 @@ spec fn is_conserved(particles: [Particle], particle: Particle) -> Bool {
 }
 
 // Returns the channel and the daughters for the event's particle at `position`.
-fn decay(plan: Plan, parent: Particle, position: Size, edit rng: Rng) -> (Size, List<Particle>) {
-  claim channels.can_happen(plan.catalog, plan.catalog.species[parent.species], result.0)
-  claim result.1.map(daughter => daughter.species)
-    == plan.catalog.species[parent.species].channels[result.0].daughters
-  claim every daughter in result.1 {
-    has_its_mass(plan.catalog, daughter) and daughter.decay is none and daughter.parent == position
+fn decay<E>(
+  plan: Plan,
+  parent: Particle,
+  position: Size,
+  edit rng: Rng,
+  checkpoint: fn() fails E,
+) -> (Size, List<Particle>) {
+  claim if succeeds {
+    channels.can_happen(plan.catalog, plan.catalog.species[parent.species], result.0)
   }
 
-  claim motion.balances(parent.motion, result.1.map(daughter => daughter.motion))
+  claim if succeeds {
+    result.1.map(daughter => daughter.species)
+      == plan.catalog.species[parent.species].channels[result.0].daughters
+  }
+
+  claim if succeeds {
+    every daughter in result.1 {
+      has_its_mass(plan.catalog, daughter)
+        and daughter.decay is none
+        and daughter.parent == position
+    }
+  }
+
+  claim if succeeds {
+    motion.balances(parent.motion, result.1.map(daughter => daughter.motion))
+  }
 
   // The channel is the outcome of a single pick, from all of the parent's channels that can happen.
   claim Menu.pick.calls.size == 1
-  claim any Menu.pick(menu, _) returned picked {
-    menu.is_for(plan.catalog, plan.catalog.species[parent.species])
-      and menu.channels.get(picked) == result.0
+  claim if succeeds {
+    any Menu.pick(menu, _) returned picked {
+      menu.is_for(plan.catalog, plan.catalog.species[parent.species])
+        and menu.channels.get(picked) == result.0
+    }
   }
 
   entry = plan.entries[parent.species]
   choice = entry.menu.pick(edit rng)
-  motions = entry.spaces[choice].sample(edit rng).map(daughter => daughter.boosted(parent.motion))
+  motions = entry.spaces[choice].sample(edit rng, checkpoint)
+    .map(daughter => daughter.boosted(parent.motion))
   if not motion.is_balanced(parent.motion, motions) { panic("a decay's four-momentum is off") }
 
   channel = entry.menu.channels[choice]

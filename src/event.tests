@@ -59,3 +59,20 @@ test "a long run doesn't come round to its first event" {
     expect generate(plan, Vec3.zero(), 1, 1 + (1 << power)).particles != first
   }
 }
+
+data GaveUp {}
+
+test "a checkpoint can abandon an event at any step, but can't change it" (seed: Int) {
+  plan = plan_for(cascade)
+  var steps = 0
+  whole = generate(plan, Vec3.zero(), seed, 1, () => { steps += 1 })
+  expect whole == generate(plan, Vec3.zero(), seed, 1) and steps > whole.particles.size
+
+  for last_step in [1, steps / 2, steps] {
+    var left = last_step
+    expect generate(plan, Vec3.zero(), seed, 1, () => {
+      left -= 1
+      if left == 0 { fail GaveUp {} }
+    }) fails GaveUp {}
+  }
+}

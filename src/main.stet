@@ -11,6 +11,7 @@ import ./event as events
 import ./exact
 import ./output
 import ./plan { Plan }
+import ./stopping { Stopped }
 import ./summary { Summary }
 
 // Simulates chains of particle decays. Each line of TABLE has one of these forms:
@@ -38,8 +39,8 @@ Options is cli.Cli {
   out as "-o --out"
 }
 
-// The ways that a run can fail. Each one holds the message for the user.
-type Failure = impossible(Text) | bad_input(Text) | write_failed(Text)
+// The ways that a run can fail. Each Text is the message for the user.
+type Failure = impossible(Text) | bad_input(Text) | write_failed(Text) | stopped(unix.SignalKind)
 
 fn parse_momentum(text: Str) -> Vec3<F64> {
   [x, y, z] = text.split(',').list()
@@ -75,15 +76,33 @@ fn is_stdout(out: cli.File) -> Bool {
   io.is_same_file(out.path(), "/dev/stdout") catch e { fail Failure.write_failed("{e}") }
 }
 
+fn is_file_or_absent(out: cli.File) -> Bool {
+  stat = io.stat(out.path()) else return true
+  stat.kind == :file
+}
+
+// A file is saved by way of a hidden one, which a stopped run has to remove. Any other output
+// leaves nothing behind and may block forever on its reader, so a signal has to end that at once.
+fn with_clean_stop(out: cli.File?, write: fn(fn() fails Stopped) fails io.Error | Stopped) {
+  if out is some(file) and is_file_or_absent(file) {
+    stopping.at_checkpoints(write)
+  } else {
+    write(stopping.never_stop)
+  }
+}
+
 fn run(options: Options) {
   // The events are numbered from 1, with none skipped or repeated, and all have the user's seed.
-  claim before events.generate(_, _, seed, number) {
+  claim before events.generate(_, _, seed, number, _) {
     seed == options.seed and number == events.generate.calls.size + 1
   }
 
   // A run only succeeds if the system has accepted its events and its summary.
   claim if succeeds { io.save_or_print returned _ }
   claim if succeeds { io.write_stdout returned _ or Stderr.write returned :done }
+
+  // An unfinished run has no summary.
+  claim before Summary.report(_, _, _) { io.save_or_print returned _ }
 
   momentum = parse_momentum(options.momentum)
   plan = read_plan(options.table, options.particle)
@@ -93,14 +112,19 @@ fn run(options: Options) {
   is_stdout_free = options.out is some(out) and not is_stdout(out)
 
   var summary = Summary(plan)
-  io.save_or_print(options.out?.path(), add => {
-    for number in 1..=options.events {
-      event = events.generate(plan, momentum, options.seed, number)
-      summary.add(event)
-      output.write(options.format, plan.catalog, event, add)
-    }
+  with_clean_stop(options.out, checkpoint => {
+    io.save_or_print(options.out?.path(), add => {
+      for number in 1..=options.events {
+        event = events.generate(plan, momentum, options.seed, number, checkpoint)
+        summary.add(event)
+        output.write(options.format, plan.catalog, event, add)
+      }
+    })
   }) catch e {
-    fail Failure.write_failed("couldn't write the events: {e}")
+    match e {
+      io.Error(error) => fail Failure.write_failed("couldn't write the events: {error}")
+      Stopped(stopped) => fail Failure.stopped(stopped.signal)
+    }
   }
 
   // The summary stays out of the stream that has the events.
@@ -124,6 +148,10 @@ fn main() -> u8 {
       :impossible(message) => report(1, message)
       :bad_input(message) => report(2, message)
       :write_failed(message) => report(3, message)
+      :stopped(signal) => {
+        Signals.exit_with_signal(signal)
+        signal.exit_code()
+      }
     }
   }
 

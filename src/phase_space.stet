@@ -11,6 +11,7 @@ import math { pi, tau }
 import random { Rng }
 import vectors { Vec3 }
 import ./motion { Motion }
+import ./stopping { never_stop }
 import ./two_body { Pair, random_direction }
 
 pub type PhaseSpace {
@@ -48,14 +49,20 @@ fn best_temperature(gas: [F64], release: F64) -> F64 {
   temperature
 }
 
-// Returns the daughters, in the order that their masses were given.
-pub fn PhaseSpace.sample(self, edit rng: Rng) -> List<Motion> {
-  claim @has_masses(result)
+// Returns the daughters, in the order that their masses were given. It calls `checkpoint` before
+// each draw, and gives up if that fails.
+pub fn PhaseSpace.sample<E>(
+  self,
+  edit rng: Rng,
+  checkpoint: fn() fails E = never_stop,
+) -> List<Motion> {
+  claim if succeeds { @has_masses(result) }
 
   var daughters = @masses.map(mass => Motion(mass, Vec3.zero()))
   if @release == 0.0 { return daughters }
 
   loop {
+    checkpoint()
     remainder = @draw_gas(edit daughters, edit rng) else continue
     (first, second) = @pair().split(remainder.release, edit rng)
     frame = Motion(@pair().total() + remainder.release, remainder.momentum)
