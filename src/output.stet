@@ -5,10 +5,22 @@ import ./event { Event, Particle }
 
 pub type Format = tree | jsonl
 
-pub fn write<E>(format: Format, catalog: Catalog, event: Event, add: fn([u8]) fails E) {
+// Each line is built in `line`. A run passes the same one every time, to save allocating it.
+pub fn write<E>(
+  format: Format,
+  catalog: Catalog,
+  event: Event,
+  edit line: Text,
+  add: fn([u8]) fails E,
+) {
   match format {
-    :tree => write_tree(catalog, event, add)
-    :jsonl => add("{json.encode(record_of(catalog, event))}\n")
+    :tree => write_tree(catalog, event, edit line, add)
+    :jsonl => {
+      line.clear()
+      json.encode_to(record_of(catalog, event), edit line)
+      line.push('\n')
+      add(line)
+    }
   }
 }
 
@@ -16,7 +28,7 @@ pub fn write<E>(format: Format, catalog: Catalog, event: Event, add: fn([u8]) fa
 data Branch { at: Size, margin_size: Size, is_last: Bool }
 
 // Draws each particle on a line of its own, below its parent.
-fn write_tree<E>(catalog: Catalog, event: Event, add: fn([u8]) fails E) {
+fn write_tree<E>(catalog: Catalog, event: Event, edit line: Text, add: fn([u8]) fails E) {
   add("event {event.number}\n")
   var margin = "", waiting: List<Branch> = [Branch { at: 0, margin_size: 0, is_last: true }]
   while waiting.pop() is some(branch) {
@@ -28,7 +40,9 @@ fn write_tree<E>(catalog: Catalog, event: Event, add: fn([u8]) fails E) {
       margin.add(if branch.is_last { "   " } else { "│  " })
     }
 
-    add(describe(catalog, particle))
+    line.clear()
+    describe(catalog, particle, edit line)
+    add(line)
     decay = particle.decay else continue
     for at in reverse decay.start..decay.end {
       waiting.push(Branch { at, margin_size: margin.size, is_last: at == decay.end - 1 })
@@ -38,11 +52,11 @@ fn write_tree<E>(catalog: Catalog, event: Event, add: fn([u8]) fails E) {
   add("\n")
 }
 
-fn describe(catalog: Catalog, particle: Particle) -> Text {
+fn describe(catalog: Catalog, particle: Particle, edit line: Text) {
   name = catalog.species[particle.species].name
   motion = particle.motion
   p = motion.momentum
-  "{name}  m={motion.mass}  E={motion.energy}  p=({p.x}, {p.y}, {p.z})\n"
+  line.add("{name}  m={motion.mass}  E={motion.energy}  p=({p.x}, {p.y}, {p.z})\n")
 }
 
 data EventRecord { event: Int, particles: List<ParticleRecord> }
