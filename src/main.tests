@@ -1,6 +1,6 @@
 // These tests run the real main on a simulated machine.
 import server/scenarios {
-  CommandResult, check_all_or_nothing, read_file, run_command, start_command,
+  CommandResult, check_all_or_nothing, read_file, run_command, start_command, write_file,
 }
 
 // Every decay of A is at its threshold, so its events can be worked out by hand.
@@ -100,6 +100,98 @@ test "the summary counts the particles and the decays" with scenarios {
     expect run_command("toy A -n 10").stderr == "{summary}\n"
     expect run_command("toy A -n 10 -o events") == CommandResult { stdout: "{summary}\n" }
     expect run_command("toy A -n 0") == CommandResult { stderr: "0 events of A, seed 1\n" }
+  })
+}
+
+// Returns the result of a run that writes only the summary of these decays of A.
+fn summarize(decays: Str, options: Str) -> CommandResult {
+  write_file("rare", "particle A 5\nparticle a 1\nparticle b 1\n{decays}\n")
+  run_command("rare A {options} -o /dev/null")
+}
+
+test "a rare particle's rate isn't shown as zero" with scenarios {
+  set_time_limit(120s)
+  summary = """
+    1,000,000 events of A, seed 1
+
+    particle    count  per event
+    A         1000000     1.0000  decays
+    a         1999980     2.0000  stable
+    b              20  0.0000200  stable
+
+    channel   fraction     expected  observed   count
+    A -> a a         1      99.999%   99.999%  999990
+    A -> b b   0.00001  0.00099999%    0.001%      10
+
+    worst four-momentum imbalance: 3.6e-16 of the parent's energy
+    """
+  with_tool(() => {
+    expect summarize("decay A 1 a a\ndecay A 1e-5 b b", "-n 1000000 -s 1")
+      == CommandResult { stdout: "{summary}\n" }
+  })
+}
+
+test "a rate of exactly 0.01 has four decimals" with scenarios {
+  summary = """
+    1,000 events of A, seed 8
+
+    particle  count  per event
+    A          1000     1.0000  decays
+    a          1990     1.9900  stable
+    b            10     0.0100  stable
+
+    channel   fraction  expected  observed  count
+    A -> a a      0.99       99%       99%    990
+    A -> a b      0.01        1%        1%     10
+
+    worst four-momentum imbalance: 1.8e-16 of the parent's energy
+    """
+  with_tool(() => {
+    expect summarize("decay A 0.99 a a\ndecay A 0.01 a b", "-n 1000 -s 8")
+      == CommandResult { stdout: "{summary}\n" }
+  })
+}
+
+test "a rate just under 0.01 has five decimals" with scenarios {
+  summary = """
+    1,001 events of A, seed 8
+
+    particle  count  per event
+    A          1001     1.0000  decays
+    a          1992     1.9900  stable
+    b            10    0.00999  stable
+
+    channel   fraction  expected  observed  count
+    A -> a a      0.99       99%   99.001%    991
+    A -> a b      0.01        1%    0.999%     10
+
+    worst four-momentum imbalance: 1.8e-16 of the parent's energy
+    """
+  with_tool(() => {
+    expect summarize("decay A 0.99 a a\ndecay A 0.01 a b", "-n 1001 -s 8")
+      == CommandResult { stdout: "{summary}\n" }
+  })
+}
+
+test "the rates' column widens for a very rare particle" with scenarios {
+  set_time_limit(120s)
+  summary = """
+    300,000 events of A, seed 3
+
+    particle   count   per event
+    A         300000      1.0000  decays
+    a         599998      2.0000  stable
+    b              2  0.00000667  stable
+
+    channel   fraction     expected     observed   count
+    A -> a a         1      99.999%      99.999%  299998
+    A -> a b   0.00001  0.00099999%  0.00066667%       2
+
+    worst four-momentum imbalance: 3.6e-16 of the parent's energy
+    """
+  with_tool(() => {
+    expect summarize("decay A 1 a a\ndecay A 1e-5 a b", "-n 300000 -s 3")
+      == CommandResult { stdout: "{summary}\n" }
   })
 }
 
