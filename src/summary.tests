@@ -67,3 +67,27 @@ test "a rare channel's share isn't shown as 0" {
   expect percent(1.25e-9) == "1.25e-07%"
   expect percent(2.0 / 3.0) == "66.667%"
 }
+
+type Positive = Int where it > 0
+
+// Returns the "per event" figure in the report of a run with these totals.
+fn shown_rate(count: Int, event_count: Int) -> Text {
+  summary = Summary { events: event_count, particles: [count], decays: [[]] }
+  rows_of(summary, plan_for("particle a 1"))[3].words().list()[2]
+}
+
+test "a rate is a plain decimal, and is within 0.5%" (count: Positive, event_count: Positive) {
+  figure = shown_rate(count, event_count)
+  rate = F64(count) / F64(event_count)
+  expect figure.bytes.all(byte => byte.is_digit() or byte == '.')
+  expect figure.to_float() is some(shown) and shown.is_near(rate, 0.005 * rate)
+}
+
+// In the longest of these runs, a float can't tell the three rates apart.
+test "a rate gains a decimal just below each power of ten, from 0.01 down" {
+  power = each(1..=18)
+  count = each(1, 7)
+  offset = each(-1, 0, 1)
+  (_, decimals) = shown_rate(count, count * 10.pow(power) + offset).cut('.')
+  expect decimals?.size == max(4, if offset == 1 { power + 3 } else { power + 2 })
+}
