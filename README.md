@@ -19,6 +19,9 @@ The summary goes to standard error, or to standard output if `--out` sends the e
 exit code is 1 if a chain couldn't be finished, as when no channel remains, 2 for a bad table or
 option, and 3 if the output couldn't be written.
 
+A particle's "per event" figure has four decimals from 0.01 up, five from 0.001 up, and so on, going
+by the figure before it's rounded. So 20 in a million events reads `0.0000200`.
+
 Seeds that are less than 1e10 apart give separate samples, of up to a billion events each. Seeds that
 are further apart nearly always do too, but a rare pair gives the same events under other numbers.
 
@@ -104,6 +107,7 @@ Only tested:
   or a chain that might never end, against a plain model. That an event gets finished isn't proved.
 - E² − p² at the smallest energies
 - what's written for the events and the summary, where each goes, and the exit codes
+- that a particle that appeared never shows as zero per event
 - how a signal ends a run, and what that leaves, on the built program
 
 The statistical tests have fixed seeds, and mostly 4,000 to 10,000 events. They'd notice a bias of a

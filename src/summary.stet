@@ -40,9 +40,8 @@ pub fn Summary.report(self, plan: Plan, seed: Int) -> Text {
   for id, species in plan.catalog.species {
     count = @particles[id]
     if count == 0 { continue }
-    per_event = (F64(count) / F64(@events)).to_fixed(4)
     fate = if species.is_stable() { "stable" } else { "decays" }
-    particles.push([species.name, "{count}", per_event, fate])
+    particles.push([species.name, "{count}", per_event(count, @events), fate])
     decays.append(@channel_rows(plan, id))
   }
 
@@ -82,6 +81,20 @@ fn Summary.channel_rows(self, plan: Plan, id: Size) -> List<List<Text>> {
   }
 
   rows
+}
+
+// It has four decimals from 0.01 up, and one more for each power of ten below that. They're counted
+// in integers, since a float could round a rate up to the next power.
+fn per_event(count: Int, events: Int) -> Text {
+  require count > 0
+
+  var places = 4, scaled = i128(count) * 100
+  while scaled < events {
+    places += 1
+    scaled *= 10
+  }
+
+  (F64(count) / F64(events)).to_fixed(places)
 }
 
 // It keeps significant digits, so that a rare channel doesn't look like an impossible one.
