@@ -246,6 +246,37 @@ test "if no channel remains, it says so and writes no event" with scenarios {
   with_tool(() => { expect run_command("toy stuck") == refusal(1, message) })
 }
 
+test "a dead end is refused before any event, however rare it is" with scenarios {
+  table = """
+    particle A 5
+    particle a 1
+    particle stuck 1.5
+    decay A 1 a a
+    decay A 1e-60 a stuck
+    decay stuck 1 a a
+    """
+  message = "no decay channel remains for stuck, whose mass is 1.5\n"
+    + "  stuck -> a a: the daughters weigh 2"
+  with_tool(() => {
+    write_file("table", table)
+    expect run_command("table A") == refusal(1, message)
+  })
+}
+
+test "a channel at its threshold is open, even if a photon gets no energy" with scenarios {
+  tree = """
+    event 1
+    A  m=2  E=2  p=(0, 0, 0)
+    ├─ a  m=2  E=2  p=(0, 0, 0)
+    └─ gamma  m=0  E=0  p=(0, 0, 0)
+    """
+  with_tool(() => {
+    write_file("table", "particle A 2\nparticle a 2\nparticle gamma 0\ndecay A 1 a gamma\n")
+    result = run_command("table A")
+    expect result.exit_code == 0 and result.stdout == "{tree}\n\n"
+  })
+}
+
 test "bad input is refused" with scenarios {
   with_tool(() => {
     expect run_command("x A") == refusal(2, "\"x\": no such file or folder")
