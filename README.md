@@ -82,12 +82,13 @@ Proved of every event that's generated, for the table as it was read:
 
 Proved of a run:
 - Its events are generated in order from 1, and each starts one random stream, from your seed and its
-  own number. Generating an event uses no clock, file or other outside source. That all of an
-  event's draws come from its stream is only tested.
+  own number. Generating an event uses no clock, file or other outside source, apart from a check
+  for signals, which can only abandon it. That all of an event's draws come from its stream is only
+  tested.
 - A particle that's refused for having no channel left really has none, and a starting particle that
   has none is always refused.
 - It only succeeds if its events and its summary were both written without an error.
-- It makes no summary until its events have been written.
+- It makes no summary if the writing of its events failed. That a signal makes it fail is only tested.
 
 Checked at run time, on every decay: energy and each component of momentum balance to within 1e-12
 of the parent's energy in the laboratory. If they didn't, the program would stop. It's proved that
