@@ -111,13 +111,13 @@ fn run(options: Options) {
   // This is asked first, since saving the events replaces their file.
   is_stdout_free = options.out is some(out) and not is_stdout(out)
 
-  var summary = Summary(plan), line = ""
+  var summary = Summary(plan), buffer = ""
   with_clean_stop(options.out, checkpoint => {
     io.save_or_print(options.out?.path(), add => {
       for number in 1..=options.events {
         event = events.generate(plan, momentum, options.seed, number, checkpoint)
         summary.add(event)
-        output.write(options.format, plan.catalog, event, edit line, add)
+        output.write(options.format, plan.catalog, event, edit buffer, add)
       }
     })
   }) catch e {

@@ -50,6 +50,21 @@ test "an event is drawn as a tree, in the laboratory's frame" with scenarios {
   with_tool(() => { expect run_command("toy A -p -3,0,0").stdout == "{tree}\n\n" })
 }
 
+test "a tree that's written in several pieces arrives whole" with scenarios {
+  var table = "particle g 0\nparticle n0 1\n", tree = "n0  m=1  E=1  p=(0, 0, 0)\n"
+  for depth in 1..=300 {
+    table.add("particle n{depth} 1\ndecay n{depth - 1} 1 g n{depth}\n")
+    margin = "   ".repeat(depth - 1)
+    tree.add("{margin}├─ g  m=0  E=0  p=(0, 0, 0)\n")
+    tree.add("{margin}└─ n{depth}  m=1  E=1  p=(0, 0, 0)\n")
+  }
+
+  with_tool(() => {
+    write_file("table", table)
+    expect run_command("table n0 -n 2").stdout == "event 1\n{tree}\nevent 2\n{tree}\n"
+  })
+}
+
 test "an event is written as a line of JSON" with scenarios {
   line = `{"event":1,"particles":[`
     + `{"id":0,"name":"B","parent":null,"daughters":[1,2],"mass":2,"energy":7,"momentum":[2,4,5]},`

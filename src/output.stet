@@ -5,58 +5,61 @@ import ./event { Event, Particle }
 
 pub type Format = tree | jsonl
 
-// Each line is built in `line`. A run passes the same one every time, to save allocating it.
+// A deep tree's margins can be far larger than its event, so it goes out in pieces of this size.
+const piece_bytes = 65_536
+
+// The text is built in `buffer`. A run passes the same one every time, to save allocating it.
 pub fn write<E>(
   format: Format,
   catalog: Catalog,
   event: Event,
-  edit line: Text,
+  edit buffer: Text,
   add: fn([u8]) fails E,
 ) {
+  buffer.clear()
   match format {
-    :tree => write_tree(catalog, event, edit line, add)
-    :jsonl => {
-      line.clear()
-      json.encode_to(record_of(catalog, event), edit line)
-      line.push('\n')
-      add(line)
-    }
+    :tree => draw_tree(catalog, event, edit buffer, add)
+    :jsonl => json.encode_to(record_of(catalog, event), edit buffer)
   }
+
+  buffer.push('\n')
+  add(buffer)
 }
 
 // A particle that's waiting to be drawn, and how much of the margin is its own.
 data Branch { at: Size, margin_size: Size, is_last: Bool }
 
-// Draws each particle on a line of its own, below its parent.
-fn write_tree<E>(catalog: Catalog, event: Event, edit line: Text, add: fn([u8]) fails E) {
-  add("event {event.number}\n")
+// Draws each particle on a line of its own, below its parent. The last piece stays in `buffer`.
+fn draw_tree<E>(catalog: Catalog, event: Event, edit buffer: Text, add: fn([u8]) fails E) {
+  buffer.add("event {event.number}\n")
   var margin = "", waiting: List<Branch> = [Branch { at: 0, margin_size: 0, is_last: true }]
   while waiting.pop() is some(branch) {
     particle = event.particles[branch.at]
     margin.truncate(branch.margin_size)
     if particle.parent is not none {
-      add(margin)
-      add(if branch.is_last { "└─ " } else { "├─ " })
+      buffer.add(margin)
+      buffer.add(if branch.is_last { "└─ " } else { "├─ " })
       margin.add(if branch.is_last { "   " } else { "│  " })
     }
 
-    line.clear()
-    describe(catalog, particle, edit line)
-    add(line)
+    describe(catalog, particle, edit buffer)
+    if buffer.size >= piece_bytes {
+      add(buffer)
+      buffer.clear()
+    }
+
     decay = particle.decay else continue
     for at in reverse decay.start..decay.end {
       waiting.push(Branch { at, margin_size: margin.size, is_last: at == decay.end - 1 })
     }
   }
-
-  add("\n")
 }
 
-fn describe(catalog: Catalog, particle: Particle, edit line: Text) {
+fn describe(catalog: Catalog, particle: Particle, edit buffer: Text) {
   name = catalog.species[particle.species].name
   motion = particle.motion
   p = motion.momentum
-  line.add("{name}  m={motion.mass}  E={motion.energy}  p=({p.x}, {p.y}, {p.z})\n")
+  buffer.add("{name}  m={motion.mass}  E={motion.energy}  p=({p.x}, {p.y}, {p.z})\n")
 }
 
 data EventRecord { event: Int, particles: List<ParticleRecord> }
