@@ -67,7 +67,7 @@ data EventRecord { event: Int, particles: List<ParticleRecord> }
 // An id is a position in the event's list.
 data ParticleRecord {
   id: Int,
-  name: Text,
+  name: Str,
   parent: Int?,
   daughters: List<Int>,
   mass: F64,
