@@ -1,7 +1,9 @@
 # Notes
 
 ## Open questions
-None.
+- **May a stop take over a second once gigabytes have been written?** The hidden file's name goes at
+  once, but the system doesn't end the process until it has freed the space. README.md has the times.
+  Ending sooner would take a second process that outlives the run, so for now it waits.
 
 ## Rules that must always hold
 1. Energy and momentum balance at every decay, within rounding error.

@@ -31,6 +31,9 @@ Ctrl-C, SIGTERM or SIGHUP ends a run by that same signal, with no summary if it'
 `--out` file is as it was, or whole if it had just been completed, and nothing is left beside it. A
 signal that the run was started to ignore, as `nohup` does with SIGHUP, stays ignored.
 
+With the sample table, a run stops within a second, unless the disk needs longer to free the events
+so far. That takes as long as `rm` would, which was 0.2 s for 500 MB and 2.4 s for 7.5 GB.
+
 SIGKILL (`kill -9`) can't be caught. It doesn't harm the `--out` file, but it leaves the events so far
 beside it, in a hidden `.NAME.….saving~` that grows by 100 MB or more for each second of the run. So
 can any other fatal signal, a crash or a power cut. Remove that file yourself, or run again with the
