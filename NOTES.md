@@ -1,31 +1,37 @@
 # Notes
 
 ## Open questions
-- **May a stop take over a second once gigabytes have been written?** The hidden file's name goes at
-  once, but the system doesn't end the process until it has freed the space. README.md has the times.
-  Ending sooner would take a second process that outlives the run, so for now it waits.
+None.
 
 ## Rules that must always hold
 1. Energy and momentum balance at every decay, within rounding error.
 2. Every particle keeps the mass that my table gives it, even near light speed.
 3. A channel whose daughters outweigh the parent is never chosen, and no other is ruled out for mass.
 4. The channels that remain keep their relative odds. If none remains, I'm told.
-5. Every chain goes on until only stable particles are left.
+5. Every chain goes on until only stable particles are left, apart from any that escape my detector.
 6. The same table and seed always give me the same events, to the last digit. Later versions do too,
    and as fast.
 7. Daughters favor no direction in the parent's frame, and fill their phase space evenly.
-8. Every decay is independent of the others, in its event and in my run. Different seeds give me
-   separate samples, within the range that README.md gives.
+8. Every channel, direction and proper time is independent of the others, in its event and in my run.
+   Different seeds give me separate samples, within the range that README.md gives.
 9. If the command succeeds, my events and my summary were both written, each to its own stream.
 10. If I stop a run by Ctrl-C, SIGTERM or SIGHUP, my output file is as it was or complete, and
     nothing else is left beside it.
 11. A particle that appeared never shows as zero per event.
+12. Daughters begin exactly where their parent decayed, on its line of flight, and never before it
+    was made.
+13. With a detector, every decay that's written is inside it, and a particle escapes only if its
+    decay would be outside.
+14. For a given seed, adding or changing lifetimes changes no channel, energy or momentum, to the
+    last digit. A detector only removes decays, and changes no energy, momentum or origin of what's
+    left.
 
 ## Other rules
 - A run is refused before any event if its chain could reach a particle with no channel left, however
   rarely.
 - So is a run that could reach a cycle, such as `A -> A gamma`, or a massless particle with an open
   channel.
+- A detector lifts neither refusal, even if the particle at fault would always escape.
 - A channel exactly at its threshold is open, even if that gives a photon no energy.
 - If all of a particle's open channels have a fraction of 0, no channel remains.
 - An event depends on the seed and its own number, so a longer run begins with a shorter one's events.
@@ -33,3 +39,4 @@
 - A particle that's declared twice is an error. A channel that's listed twice counts as two.
 - The summary lists only the particles that appeared, with all of their channels.
 - `--out` replaces its file all at once, and may not name the table.
+- A stop may take as long as the disk needs to free the hidden file.
