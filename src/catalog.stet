@@ -1,7 +1,8 @@
-// The user's table of masses and decay channels, as it's written. It has lines of two kinds:
+// The user's table of masses, decay channels and lifetimes, as it's written. Its lines are:
 //
 //   particle NAME MASS
 //   decay PARENT FRACTION DAUGHTER DAUGHTER...
+//   lifetime NAME CTAU
 import ./exact { Exact }
 
 pub data Channel {
@@ -16,9 +17,13 @@ pub data Species {
   mass: Exact,
   rounded_mass: F64,  // the nearest float, for the kinematics
   channels: List<Channel> = [],
+  lifetime: F64 = 0.0,  // c times the mean proper lifetime
 }
 
-pub type Catalog { pub readonly species: List<Species> }
+pub type Catalog {
+  pub readonly species: List<Species>,
+  pub readonly has_lifetimes: Bool,  // there's a lifetime line, even if it's 0 or unused
+}
   claim every each in @species { each.is_well_formed(@species.size) }
 
 // The float that the kinematics use is the exact mass, rounded.
@@ -48,12 +53,12 @@ pub fn Catalog.names(self, ids: [Size]) -> Text { ids.map(id => @species[id].nam
 pub fn parse(text: Str) -> Catalog {
   var species = List<Species>(), ids = Map<Text, Size>()
 
-  // The particles are read first, so that a decay can name one that's declared below it.
+  // The particles are read first, so that another line can name one that's declared below it.
   each_line(text, words => {
     invariant every each in species { each.is_well_formed(species.size) }
     invariant every _, id in ids { id < species.size }
 
-    if words[0] == "decay" { return }
+    if words[0] is "decay" | "lifetime" { return }
     particle = parse_particle(words)
     if ids.has(particle.name) {
       fail Mistake { message: "{particle.name} is declared twice" }
@@ -72,7 +77,21 @@ pub fn parse(text: Str) -> Catalog {
     species[parent].channels.push(channel)
   })
 
-  Catalog { species }
+  var timed = Set<Size>()
+  each_line(text, words => {
+    invariant every each in species { each.is_well_formed(species.size) }
+
+    if words[0] != "lifetime" { return }
+    (id, lifetime) = parse_lifetime(words, ids)
+    if timed.has(id) {
+      fail Mistake { message: "{species[id].name} already has a lifetime" }
+    }
+
+    timed.add(id)
+    species[id].lifetime = lifetime
+  })
+
+  Catalog { species, has_lifetimes: not timed.is_empty() }
 }
 
 // Passes on the words of each line that has any, and adds the line's number to a mistake.
@@ -99,7 +118,7 @@ fn is_odd_line_break(char: Char) -> Bool {
 
 fn parse_particle(words: [Str]) -> Species {
   if words[0] != "particle" {
-    fail Mistake { message: "expected `particle` or `decay`, but found {words[0]}" }
+    fail Mistake { message: "expected `particle`, `decay` or `lifetime`, but found {words[0]}" }
   }
 
   [_, name, mass_text] = words else fail Mistake { message: "expected `particle NAME MASS`" }
@@ -129,6 +148,11 @@ fn parse_decay(words: [Str], ids: Map<Text, Size>) -> (Size, Channel) {
   var channel = Channel { fraction, rounded_fraction: fraction.to_float(), daughters: [] }
   for name in words[3..] { channel.daughters.push(look_up(name, ids)) }
   (parent_id, channel)
+}
+
+fn parse_lifetime(words: [Str], ids: Map<Text, Size>) -> (Size, F64) {
+  [_, name, length_text] = words else fail Mistake { message: "expected `lifetime NAME CTAU`" }
+  (look_up(name, ids), parse_number("lifetime", length_text).to_float())
 }
 
 fn look_up(name: Str, ids: Map<Text, Size>) -> Size {

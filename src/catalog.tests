@@ -32,7 +32,8 @@ fn mistake_in(line: Str) -> Text {
 }
 
 test "each mistake is reported with its line" {
-  expect mistake_in("partical B 1") == "3: expected `particle` or `decay`, but found partical"
+  expect mistake_in("partical B 1")
+    == "3: expected `particle`, `decay` or `lifetime`, but found partical"
   expect mistake_in("particle B") == "3: expected `particle NAME MASS`"
   expect mistake_in("particle B 1 GeV") == "3: expected `particle NAME MASS`"
   expect mistake_in("particle A 2") == "3: A is declared twice"
@@ -44,6 +45,29 @@ test "each mistake is reported with its line" {
   expect mistake_in("decay A -0.5 A A") == "3: the fraction -0.5 is negative"
   expect mistake_in("decay B 1 A A") == "3: B has no `particle` line"
   expect mistake_in("decay A 1 A C") == "3: C has no `particle` line"
+}
+
+test "a lifetime may come anywhere, and is 0 without a line" {
+  catalog = parse("lifetime B 1e25\nparticle A 1\nparticle B 2\nparticle C 3\nlifetime A 1e-60 # m")
+  expect catalog.species.map(each => each.lifetime) == [1e-60, 1e25, 0.0]
+}
+
+test "any lifetime line counts, even a stable particle's of 0" {
+  expect not parse(pions).has_lifetimes
+  expect parse("{pions}\nlifetime gamma 0").has_lifetimes
+}
+
+test "each mistake in a lifetime is reported with its line" {
+  for line in ["lifetime", "lifetime A", "lifetime A 1 mm"] {
+    expect mistake_in(line) == "3: expected `lifetime NAME CTAU`"
+  }
+
+  expect mistake_in("lifetime a 1") == "3: a has no `particle` line"
+  expect mistake_in("lifetime A inf") == "3: the lifetime inf isn't a number"
+  expect mistake_in("lifetime A -1") == "3: the lifetime -1 is negative"
+  expect mistake_in("lifetime A 2e25") == "3: the lifetime 2e25 is larger than 1e25"
+  expect mistake_in("lifetime A 1e-61") == "3: the lifetime 1e-61 has more than 60 decimal places"
+  expect mistake_in("lifetime A 0\nlifetime A 0") == "4: A already has a lifetime"
 }
 
 test "a comment can't swallow the lines that follow a lone CR" {

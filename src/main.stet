@@ -17,6 +17,7 @@ import ./summary { Summary }
 // Simulates chains of particle decays. Each line of TABLE has one of these forms:
 // particle NAME MASS
 // decay PARENT FRACTION DAUGHTER DAUGHTER...
+// lifetime NAME CTAU
 data Options {
   table: cli.File,
   particle: Text,
