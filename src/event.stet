@@ -3,6 +3,7 @@ import random { Rng }
 import vectors { Vec3 }
 import ./catalog { Catalog }
 import ./channels { Menu }
+import ./flight { Point, draw_proper_time, starting_point }
 import ./motion { Motion }
 import ./plan { Plan }
 import ./stopping { never_stop }
@@ -14,6 +15,7 @@ pub data Particle {
   species: Size,  // a position in the catalog
   parent: Size?,  // a position in the event
   motion: Motion,
+  origin: Point = starting_point,
   decay: Decay? = none,
 }
 
@@ -22,6 +24,12 @@ pub data Decay {
   channel: Size,  // a position in the species' channels
   start: Size,
   end: Size,
+  lived: F64 = 0.0,  // c times the parent's proper time
+}
+
+pub fn Particle.decay_point(self) -> Point {
+  done = @decay else panic("only a particle that decayed has a decay point")
+  @origin.after(done.lived, @motion)
 }
 
 // Each event has its own stream of random numbers, so it doesn't depend on the others in a run.
@@ -94,7 +102,21 @@ pub fn generate<E>(
     at += 1
   }
 
+  // The times are drawn last, so that lifetimes can't change a seed's channels or momenta.
+  if plan.catalog.has_lifetimes { add_flights(plan.catalog, edit particles, edit rng) }
   Event { number, particles }
+}
+
+// Gives each particle its origin, and each decay its proper time.
+fn add_flights(catalog: Catalog, edit particles: List<Particle>, edit rng: Rng) {
+  for at in 0..particles.size {
+    if particles[at].parent is some(parent) {
+      particles[at].origin = particles[parent].decay_point()
+    }
+
+    lifetime = catalog.species[particles[at].species].lifetime
+    if edit particles[at].decay is some(done) { done.lived = draw_proper_time(lifetime, edit rng) }
+  }
 }
 
 spec fn has_its_mass(catalog: Catalog, particle: Particle) -> Bool {

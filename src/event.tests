@@ -60,6 +60,39 @@ test "a long run doesn't come round to its first event" {
   }
 }
 
+fn timed_cascade(lifetimes: Str, seed: Int) -> List<Particle> {
+  generate(plan_for("{cascade}; {lifetimes}"), vec3(3.0, -4.0, 12.0), seed, 1).particles
+}
+
+test "daughters begin where their parent decayed, on its line of flight" (seed: Int) {
+  particles = timed_cascade("lifetime A 0.5; lifetime B 20", seed)
+  expect particles[0].origin == Point { ct: 0.0, x: 0.0, y: 0.0, z: 0.0 }
+  for parent in particles {
+    done = parent.decay else continue
+    (from, to) = (parent.origin, particles[done.start].origin)
+    expect particles[done.start..done.end].all(daughter => daughter.origin == to)
+
+    elapsed = to.ct - from.ct
+    path = vec3(to.x - from.x, to.y - from.y, to.z - from.z)
+    Motion { mass, momentum, energy } = parent.motion
+    expect elapsed > 0.0 and elapsed.is_near(done.lived * energy / mass, 1e-14 * to.ct)
+    expect (path - momentum * (elapsed / energy)).length() <= 1e-14 * to.ct
+  }
+}
+
+test "lifetimes change no channel, energy or momentum" (seed: Int) {
+  lifetimes = each("lifetime A 0", "lifetime g 1", "lifetime A 1e-60; lifetime B 1e25")
+  expect timed_cascade(lifetimes, seed).map(it => (it.species, it.motion, it.decay?.channel))
+    == timed_cascade("", seed).map(it => (it.species, it.motion, it.decay?.channel))
+}
+
+test "one particle's lifetime doesn't change how long another lives" (seed: Int) {
+  without = timed_cascade("lifetime B 2", seed).map(each => each.decay?.lived)
+  both = timed_cascade("lifetime B 2; lifetime A 3", seed).map(each => each.decay?.lived)
+  expect without[0] == 0.0 and both[0] != 0.0
+  expect without[1..] == both[1..]
+}
+
 data GaveUp {}
 
 test "a checkpoint can abandon an event at any step, but can't change it" (seed: Int) {

@@ -80,7 +80,7 @@ ParticleRecord is Json { writes_null = true }
 
 fn record_of(catalog: Catalog, event: Event) -> EventRecord {
   particles = List.filled_by(event.particles.size, id => {
-    Particle { species, parent, motion, decay } = event.particles[id]
+    Particle { species, parent, motion, decay, .. } = event.particles[id]
     ParticleRecord {
       id,
       name: catalog.species[species].name,

@@ -162,6 +162,15 @@ test "in the rest frame of any two daughters, they favor no angle to a third" {
   }
 }
 
+test "proper times are exponential, with the table's means" {
+  run = sample(plan_for("{one_shape}; lifetime A 0.455; lifetime B 1e25; lifetime C 1e-60"), 10_000)
+  for at, mean in [0.455, 1e-60, 1e25, 1e-60] {
+    times = run.filter_map(event => event.particles[at].decay?.lived)
+    expect_uniform(times.map(lived => (-lived / mean).exp()))
+    expect_share(times.count(lived => lived > 5.0 * mean), run.size, (-5.0).exp())
+  }
+}
+
 test "two particles of one kind take the same channel half of the time" {
   plan = plan_for(
     "particle A 5; particle B 1; particle g 0; decay A 1 B B; " + "decay B 1 g g; decay B 1 g g g"
@@ -172,19 +181,21 @@ test "two particles of one kind take the same channel half of the time" {
 }
 
 // Each decay has two equally likely channels, with the same daughters so that events keep one
-// shape.
+// shape. Half of all proper times are below 1, since each lifetime is 1 / ln 2.
 const coin_tosses = """
   particle A 10; particle B 4; particle C 1; particle g 0
   decay A 1 B B; decay A 1 B B; decay B 1 C g; decay B 1 C g; decay C 1 g g g; decay C 1 g g g
+  lifetime A 1.442695; lifetime B 1.442695; lifetime C 1.442695
   """
 
-// Reads each decay as four tosses of a fair coin: its channel, and the signs of its direction.
+// Reads each decay as five tosses of a fair coin: its channel, its time, and the signs of its
+// direction.
 fn tosses(event: Event) -> List<Bool> {
   var outcomes = List<Bool>()
   for particle in event.particles {
     decay = particle.decay else continue
     Vec3 { x, y, z } = direction(event, decay.end - 1)
-    outcomes.extend([decay.channel == 0, x > 0.0, y > 0.0, z > 0.0])
+    outcomes.extend([decay.channel == 0, decay.lived < 1.0, x > 0.0, y > 0.0, z > 0.0])
   }
 
   outcomes
@@ -199,9 +210,10 @@ fn expect_independent(rows: [List<Bool>]) {
   }
 }
 
-test "no channel or direction in an event depends on another" {
-  rows = sample(plan_for(coin_tosses), 10_000).map(tosses)
-  expect rows[0].size == 20
+test "no channel, time or direction in an event depends on another" {
+  set_time_limit(120s)
+  rows = sample(plan_for(coin_tosses), 100_000).map(tosses)
+  expect rows[0].size == 25
   expect_independent(rows)
 }
 
@@ -234,4 +246,18 @@ test "no decay is repeated, in a run or in another seed's" {
   }
 
   expect directions.size == count and count == 3500
+}
+
+test "no proper time is repeated, in a run or in another seed's" {
+  plan = plan_for(coin_tosses)
+  var times = Set<u64>()
+  for seed in -3..=3 {
+    for event in sample(plan, 100, seed) {
+      for particle in event.particles {
+        if particle.decay is some(decay) { times.add(decay.lived.bits()) }
+      }
+    }
+  }
+
+  expect times.size == 3500
 }
