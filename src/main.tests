@@ -314,3 +314,65 @@ test "a reader that goes away ends the tool with 141" with scenarios {
     expect process.wait_for_exit(1m) == 141
   })
 }
+
+const two_branches = """
+  particle A 10
+  particle K 3
+  particle R 4
+  particle a 1
+  particle b 0.5
+  decay A 1 K R
+  decay K 1 b b
+  decay R 1 a a
+  """
+
+// Returns the result of a run that starts from the table's particle A.
+fn run_table(table: Str, options: Str) -> CommandResult {
+  write_file("t.txt", table)
+  run_command("t.txt A {options}")
+}
+
+test "with a lifetime line, JSON has each particle's origin and proper time" with scenarios {
+  table = "lifetime A 0\n{two_branches}\nlifetime a 7800  # stable, so unused\n"
+  line = `{"event":1,"particles":[`
+    + `{"id":0,"name":"A","parent":null,"daughters":[1,2],"mass":10,"energy":10.677078252031311,`
+    + `"momentum":[1,-2,3],`
+    + `"origin":[0,0,0,0],"lived":0},`
+    + `{"id":1,"name":"K","parent":0,"daughters":[3,4],"mass":3,"energy":3.739186541389569,`
+    + `"momentum":[-1.7903081279687179,0.8356536275140136,-1.0382657718815063],`
+    + `"origin":[0,0,0,0],"lived":0},`
+    + `{"id":2,"name":"R","parent":0,"daughters":[5,6],"mass":4,"energy":6.937891710641743,`
+    + `"momentum":[2.790308127968718,-2.835653627514014,4.038265771881506],`
+    + `"origin":[0,0,0,0],"lived":0},`
+    + `{"id":3,"name":"b","parent":1,"daughters":[],"mass":0.5,"energy":1.1128029118250076,`
+    + `"momentum":[-0.03978886030574136,-0.9287516443154312,-0.35237416242279807],`
+    + `"origin":[0,0,0,0],"lived":null},`
+    + `{"id":4,"name":"b","parent":1,"daughters":[],"mass":0.5,"energy":2.6263836295645615,`
+    + `"momentum":[-1.7505192676629768,1.764405271829445,-0.6858916094587084],`
+    + `"origin":[0,0,0,0],"lived":null},`
+    + `{"id":5,"name":"a","parent":2,"daughters":[],"mass":1,"energy":4.2490176921065546,`
+    + `"momentum":[2.3044380850508075,-0.4736807846968576,3.3940157592755584],`
+    + `"origin":[0,0,0,0],"lived":null},`
+    + `{"id":6,"name":"a","parent":2,"daughters":[],"mass":1,"energy":2.6888740185351887,`
+    + `"momentum":[0.48587004291791025,-2.3619728428171562,0.6442500126059478],`
+    + `"origin":[0,0,0,0],"lived":null}]}`
+  with_tool(() => {
+    result = run_table(table, "-p 1,-2,3 -n 1 -s 1 -f jsonl")
+    expect result.exit_code == 0 and result.stdout == "{line}\n"
+  })
+}
+
+const two_channels = """
+  particle A 5
+  particle a 1
+  particle b 2
+  decay A 3 a a
+  decay A 1 a b
+  """
+
+test "a second lifetime is a bad table" with scenarios {
+  with_tool(() => {
+    expect run_table("{two_channels}\nlifetime A 0.455\nlifetime A 0.455\n", "")
+      == refusal(2, "t.txt:7: A already has a lifetime")
+  })
+}

@@ -59,32 +59,41 @@ fn describe(catalog: Catalog, particle: Particle, edit buffer: Text) {
   name = catalog.species[particle.species].name
   motion = particle.motion
   p = motion.momentum
-  buffer.add("{name}  m={motion.mass}  E={motion.energy}  p=({p.x}, {p.y}, {p.z})\n")
+  buffer.add("{name}  m={motion.mass}  E={motion.energy}  p=({p.x}, {p.y}, {p.z})")
+  if catalog.has_lifetimes {
+    origin = particle.origin
+    buffer.add("  origin=({origin.ct}, {origin.x}, {origin.y}, {origin.z})")
+    if particle.decay is some(decay) { buffer.add("  lived={decay.lived}") }
+  }
+
+  buffer.push('\n')
 }
 
 data EventRecord { event: Int, particles: List<ParticleRecord> }
 
-// An id is a position in the event's list.
+// An id is a position in the event's list. A none is left out, and a some(none) is written as null.
 data ParticleRecord {
   id: Int,
   name: Str,
-  parent: Int?,
+  parent: Int??,
   daughters: List<Int>,
   mass: F64,
   energy: F64,
   momentum: [F64; 3],
+  origin: [F64; 4]?,
+  lived: F64??,
 }
 
 EventRecord is Json
-ParticleRecord is Json { writes_null = true }
+ParticleRecord is Json
 
 fn record_of(catalog: Catalog, event: Event) -> EventRecord {
   particles = List.filled_by(event.particles.size, id => {
-    Particle { species, parent, motion, decay, .. } = event.particles[id]
+    Particle { species, parent, motion, origin, decay } = event.particles[id]
     ParticleRecord {
       id,
       name: catalog.species[species].name,
-      parent,
+      parent: some(parent),
       daughters: if decay is some(d) {
         List.filled_by(d.end - d.start, i => d.start + i)
       } else {
@@ -93,6 +102,8 @@ fn record_of(catalog: Catalog, event: Event) -> EventRecord {
       mass: motion.mass,
       energy: motion.energy,
       momentum: [motion.momentum.x, motion.momentum.y, motion.momentum.z],
+      origin: if catalog.has_lifetimes { [origin.ct, origin.x, origin.y, origin.z] } else { none },
+      lived: if catalog.has_lifetimes { some(decay?.lived) } else { none },
     }
   })
 

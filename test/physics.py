@@ -22,7 +22,12 @@ decay half 1 e e g
 decay half 1 g g
 """.splitlines()
 
-TREE_LINE = re.compile(r"(\S+)  m=(\S+)  E=(\S+)  p=\((\S+), (\S+), (\S+)\)")
+TIMED_CASCADE = CASCADE + ["lifetime top 0.3", "lifetime near 0.02", "lifetime e 5"]
+
+TREE_LINE = re.compile(
+    r"(\S+)  m=(\S+)  E=(\S+)  p=\((\S+), (\S+), (\S+)\)"
+    r"(?:  origin=\((\S+), (\S+), (\S+), (\S+)\)(?:  lived=(\S+))?)?"
+)
 
 
 def four_momentum(particle):
@@ -49,6 +54,22 @@ def check_event(particles, masses, channels):
             assert abs(part - sum(shares)) <= energy / 10**14, particle
 
 
+def check_flights(particles, masses, lifetimes):
+    assert particles[0]["origin"] == [0, 0, 0, 0]
+    for particle in particles:
+        name, lived = particle["name"], particle["lived"]
+        assert (lived is None) == (not particle["daughters"]), particle
+        if lived is None:
+            continue
+        assert lived > 0 if lifetimes.get(name) else lived == 0, particle
+        vertex, *others = (particles[at]["origin"] for at in particle["daughters"])
+        assert all(other == vertex for other in others), particle
+        assert vertex[0] >= particle["origin"][0], particle
+        for start, end, part in zip(particle["origin"], vertex, four_momentum(particle)):
+            start, step = Fraction(start), Fraction(lived) * part / masses[name]
+            assert abs(Fraction(end) - start - step) <= (abs(start) + abs(step)) / 10**15, particle
+
+
 def check_trees(text, events):
     """Checks that the trees have the same particles as the JSON, to the last digit."""
     lines = iter(text.splitlines())
@@ -60,17 +81,21 @@ def check_trees(text, events):
             line = next(lines)
             name, *numbers = TREE_LINE.fullmatch(line, 3 * depth).groups()
             expected = [particle["mass"], particle["energy"], *particle["momentum"]]
-            assert name == particle["name"] and list(map(float, numbers)) == expected, line
+            expected += [*particle.get("origin", [None] * 4), particle.get("lived")]
+            assert name == particle["name"], line
+            assert [each and float(each) for each in numbers] == expected, line
             waiting += [(particles[at], depth + 1) for at in reversed(particle["daughters"])]
         assert next(lines) == ""
     assert next(lines, None) is None
 
 
 def check_run(table, start, momentum, count, with_trees=True):
-    masses, channels = {}, {}
+    masses, channels, lifetimes = {}, {}, {}
     for kind, name, number, *daughters in (line.split() for line in table if line):
         if kind == "particle":
             masses[name] = Fraction(number)
+        elif kind == "lifetime":
+            lifetimes[name] = Fraction(number)
         else:
             channels.setdefault(name, []).append(daughters)
 
@@ -86,6 +111,8 @@ def check_run(table, start, momentum, count, with_trees=True):
     for particles in events:
         assert particles[0]["momentum"] == [float(part) for part in momentum.split(",")]
         check_event(particles, masses, channels)
+        if lifetimes:
+            check_flights(particles, masses, lifetimes)
 
     if with_trees:
         check_trees(subprocess.run(command, check=True, capture_output=True).stdout.decode(), events)
@@ -98,10 +125,16 @@ def read_int(text):
 
 for momentum in ["0,0,0", "1e-60,0,0", "30,-40,120", "1e9,2e9,-3e9", "1e25,-1e25,1e25"]:
     check_run(CASCADE, "top", momentum, 300)
+    check_run(TIMED_CASCADE, "top", momentum, 300)
 
 # The largest and the smallest masses.
 extremes = ["particle A 1e25", "particle B 3e-60", "particle c 1e-60", "particle g 0"]
 check_run(extremes + ["decay A 1 B B g", "decay B 1 c c g"], "A", "1e25,0,1", 300)
+
+# The longest and the shortest flights.
+for momentum, lifetime in [("1e25,-1e25,1e25", "1e25"), ("1e-60,0,0", "1e-60")]:
+    timed = extremes + [f"lifetime A {lifetime}", f"lifetime B {lifetime}"]
+    check_run(timed + ["decay A 1 B B g", "decay B 1 c c g"], "A", momentum, 300)
 
 # Energies so small that the proved bound on E² - p² says nothing of them.
 for momentum in ["0,0,0", "1e-60,-2e-60,0", "0,0,1e-40"]:
