@@ -17,6 +17,7 @@ pub data Particle {
   motion: Motion,
   origin: Point = starting_point,
   decay: Decay? = none,
+  has_escaped: Bool = false,  // it's unstable, but left a detector before it could decay
 }
 
 // The daughters are the event's particles from `start` up to `end`.

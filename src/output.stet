@@ -89,7 +89,7 @@ ParticleRecord is Json
 
 fn record_of(catalog: Catalog, event: Event) -> EventRecord {
   particles = List.filled_by(event.particles.size, id => {
-    Particle { species, parent, motion, origin, decay } = event.particles[id]
+    Particle { species, parent, motion, origin, decay, .. } = event.particles[id]
     ParticleRecord {
       id,
       name: catalog.species[species].name,
