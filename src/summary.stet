@@ -9,6 +9,7 @@ import ./plan { Plan }
 pub type Summary {
   events: Int = 0,
   particles: List<Int>,        // for each species
+  escapes: List<Int>,          // for each species
   decays: List<List<Int>>,     // for each channel of each species
   worst_imbalance: F64 = 0.0,  // as a share of the parent's energy
 }
@@ -16,6 +17,7 @@ pub type Summary {
 pub fn Summary.new(plan: Plan) -> Summary {
   Summary {
     particles: plan.catalog.species.map(_ => 0),
+    escapes: plan.catalog.species.map(_ => 0),
     decays: plan.catalog.species.map(species => species.channels.map(_ => 0)),
   }
 }
@@ -24,6 +26,7 @@ pub fn Summary.add(edit self, event: Event) {
   @events += 1
   for particle in event.particles {
     @particles[particle.species] += 1
+    if particle.has_escaped { @escapes[particle.species] += 1 }
     decay = particle.decay else continue
     @decays[particle.species][decay.channel] += 1
 
@@ -40,7 +43,8 @@ pub fn Summary.report(self, plan: Plan, seed: Int) -> Text {
   for id, species in plan.catalog.species {
     count = @particles[id]
     if count == 0 { continue }
-    fate = if species.is_stable() { "stable" } else { "decays" }
+    var fate: Text = if species.is_stable() { "stable" } else { "decays" }
+    if @escapes[id] > 0 { fate.add(", {@escapes[id]} escaped") }
     particles.push([species.name, "{count}", per_event(count, @events), fate])
     decays.append(@channel_rows(plan, id))
   }
@@ -67,6 +71,7 @@ fn Summary.channel_rows(self, plan: Plan, id: Size) -> List<List<Text>> {
   for fraction in menu.fractions { total += fraction }
   for i, at in menu.channels { expected[at] = menu.fractions[i] / total }
 
+  decayed = @decays[id].sum()
   var rows = List<List<Text>>()
   for at, channel in species.channels {
     is_closed = channels.released_energy(plan.catalog, species, channel) is none
@@ -75,7 +80,7 @@ fn Summary.channel_rows(self, plan: Plan, id: Size) -> List<List<Text>> {
       "{species.name} -> {plan.catalog.names(channel.daughters)}",
       "{channel.rounded_fraction}",
       if is_closed { "closed" } else { percent(expected[at]) },
-      percent(F64(count) / F64(@particles[id])),
+      if decayed == 0 { "-" } else { percent(F64(count) / F64(decayed)) },
       "{count}",
     ])
   }

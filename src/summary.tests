@@ -63,6 +63,32 @@ test "the imbalance is the run's worst, as a share of the parent's energy" {
   expect rows_of(summary, plan).has("worst four-momentum imbalance: 0.05 of the parent's energy")
 }
 
+test "escaped particles are counted, and left out of their channels' shares" {
+  plan = plan_for("particle A 10; particle g 0; decay A 1 g g; decay A 1 A A")
+  motion = Motion(10.0, vec3(0.0, 0.0, 1.0))
+  escape = Event {
+    number: 1,
+    particles: [Particle { species: 0, parent: none, motion, has_escaped: true }],
+  }
+
+  var summary = Summary(plan)
+  for _ in 0..1200 { summary.add(escape) }
+  expect rows_of(summary, plan)[3..] == [
+    "A 1200 1.0000 decays, 1200 escaped",
+    "",
+    "channel fraction expected observed count",
+    "A -> g g 1 100% - 0",
+    "A -> A A 1 closed - 0",
+    "",
+    "worst four-momentum imbalance: 0 of the parent's energy",
+  ]
+
+  summary.add(unbalanced(0.0))
+  rows = rows_of(summary, plan)
+  expect rows[3] == "A 1201 1.0000 decays, 1200 escaped"
+  expect rows[7..9] == ["A -> g g 1 100% 100% 1", "A -> A A 1 closed 0% 0"]
+}
+
 test "a rare channel's share isn't shown as 0" {
   expect percent(1.25e-9) == "1.25e-07%"
   expect percent(2.0 / 3.0) == "66.667%"
@@ -72,7 +98,7 @@ type Positive = Int where it > 0
 
 // Returns the "per event" figure in the report of a run with these totals.
 fn shown_rate(count: Int, event_count: Int) -> Text {
-  summary = Summary { events: event_count, particles: [count], decays: [[]] }
+  summary = Summary { events: event_count, particles: [count], escapes: [0], decays: [[]] }
   rows_of(summary, plan_for("particle a 1"))[3].words().list()[2]
 }
 
