@@ -7,6 +7,7 @@ import io
 import unix
 import vectors { Vec3, vec3 }
 import ./catalog as catalogs
+import ./detector { Detector }
 import ./event as events
 import ./exact
 import ./output
@@ -24,6 +25,7 @@ data Options {
   momentum: Text = "0,0,0",       // the starting particle's momentum, in the units of the masses
   events: Count = 1,              // how many events to generate
   seed: Int = 1,                  // the same seed always gives the same events
+  detector: Text?,                // a particle escapes if it would decay beyond radius R or |z| = Z
   format: output.Format = :tree,  // trees to read, or a line of JSON for each event
   out: cli.File?,                 // write the events here, and the summary to standard output
 }
@@ -36,6 +38,7 @@ Options is cli.Cli {
   momentum as "-p --momentum PX,PY,PZ"
   events as "-n --events"
   seed as "-s --seed"
+  detector as "--detector R,Z"
   format as "-f --format"
   out as "-o --out"
 }
@@ -50,16 +53,38 @@ fn parse_momentum(text: Str) -> Vec3<F64> {
   vec3(parse_component(x), parse_component(y), parse_component(z))
 }
 
-fn parse_component(text: Str) -> F64 {
+fn parse_component(text: Str) -> F64 { parse_number("--momentum", text) }
+
+fn parse_detector(text: Str) -> Detector {
+  [radius, half_length] = text.split(',').list()
+    else fail Failure.bad_input("--detector needs two numbers, as in 1000,3000")
+
+  Detector { radius: parse_extent(radius), half_length: parse_extent(half_length) }
+}
+
+fn parse_extent(text: Str) -> F64 {
+  extent = parse_number("--detector", text)
+  if extent <= 0.0 {
+    fail Failure.bad_input("--detector: \"{text}\" isn't above 0")
+  }
+
+  extent
+}
+
+fn parse_number(option: Str, text: Str) -> F64 {
   exact.parse_float(text.trim()) catch problem {
-    fail Failure.bad_input("--momentum: \"{text}\" {problem.message}")
+    fail Failure.bad_input("{option}: \"{text}\" {problem.message}")
   }
 }
 
-fn read_plan(table: cli.File, particle: Str) -> Plan {
+fn read_plan(table: cli.File, particle: Str, has_detector: Bool) -> Plan {
   text = io.read_text(table.path()) catch e { fail Failure.bad_input("{e}") }
   catalog = catalogs.parse(text) catch e {
     fail Failure.bad_input("{table.text()}:{e.line_number}: {e.message}")
+  }
+
+  if has_detector and not catalog.has_lifetimes {
+    fail Failure.bad_input("--detector needs a `lifetime` line, and {table.text()} has none")
   }
 
   start = catalog.find(particle)
@@ -106,7 +131,9 @@ fn run(options: Options) {
   claim before Summary.report(_, _, _) { io.save_or_print returned _ }
 
   momentum = parse_momentum(options.momentum)
-  plan = read_plan(options.table, options.particle)
+  detector = if options.detector is some(text) { parse_detector(text) } else { none }
+  has_detector = detector is not none
+  plan = read_plan(options.table, options.particle, has_detector)
   if options.out is some(out) { check_is_not_table(out, options.table) }
 
   // This is asked first, since saving the events replaces their file.
@@ -116,9 +143,10 @@ fn run(options: Options) {
   with_clean_stop(options.out, checkpoint => {
     io.save_or_print(options.out?.path(), add => {
       for number in 1..=options.events {
-        event = events.generate(plan, momentum, options.seed, number, checkpoint)
+        var event = events.generate(plan, momentum, options.seed, number, checkpoint)
+        if detector is some(cylinder) { event = cylinder.observe(event) }
         summary.add(event)
-        output.write(options.format, plan.catalog, event, edit buffer, add)
+        output.write(options.format, plan.catalog, event, has_detector, edit buffer, add)
       }
     })
   }) catch e {

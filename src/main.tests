@@ -376,3 +376,175 @@ test "a second lifetime is a bad table" with scenarios {
       == refusal(2, "t.txt:7: A already has a lifetime")
   })
 }
+
+test "a tree marks a particle that escaped, and leaves out its daughters" with scenarios {
+  table = "{two_branches}\nlifetime K 1e25\n"
+  trees = """
+    event 1
+    A  m=10  E=11.180339887498949  p=(0, 0, 5)  origin=(0, 0, 0, 0)  lived=0
+    ├─ K  m=3  E=4.938844628824883  p=(3.4511940969926904, 0.6643277752204253, 1.7435923203621573)  origin=(0, 0, 0, 0)  escaped
+    └─ R  m=4  E=6.241495258674065  p=(-3.4511940969926904, -0.6643277752204253, 3.2564076796378423)  origin=(0, 0, 0, 0)  lived=0
+       ├─ a  m=1  E=4.887856270200063  p=(-3.985306903626973, -0.26459077199416514, 2.6340955801589274)  origin=(0, 0, 0, 0)
+       └─ a  m=1  E=1.353638988474001  p=(0.5341128066342828, -0.3997370032262601, 0.6223120994789145)  origin=(0, 0, 0, 0)
+
+    event 2
+    A  m=10  E=11.180339887498949  p=(0, 0, 5)  origin=(0, 0, 0, 0)  lived=0
+    ├─ K  m=3  E=6.014321941805589  p=(1.7797930086393154, -2.6067050841923947, 4.14843270044583)  origin=(0, 0, 0, 0)  escaped
+    └─ R  m=4  E=5.16601794569336  p=(-1.7797930086393154, 2.6067050841923947, 0.8515672995541703)  origin=(0, 0, 0, 0)  lived=0
+       ├─ a  m=1  E=3.6000577371398848  p=(-1.5464559912735734, 2.354256785886269, 2.00658031583669)  origin=(0, 0, 0, 0)
+       └─ a  m=1  E=1.5659602085534752  p=(-0.2333370173657418, 0.25244829830612525, -1.15501301628252)  origin=(0, 0, 0, 0)
+    """
+  with_tool(() => {
+    result = run_table(table, "-p 0,0,5 -n 2 -s 7 --detector 1000,3000")
+    expect result.exit_code == 0 and result.stdout == "{trees}\n\n"
+  })
+}
+
+test "JSON says whether each particle escaped, and its ids are still positions" with scenarios {
+  table = "{two_branches}\nlifetime K 1e25\n"
+  line = `{"event":1,"particles":[`
+    + `{"id":0,"name":"A","parent":null,"daughters":[1,2],"mass":10,"energy":11.180339887498949,`
+    + `"momentum":[0,0,5],`
+    + `"origin":[0,0,0,0],"lived":0,"escaped":false},`
+    + `{"id":1,"name":"K","parent":0,"daughters":[],"mass":3,"energy":4.938844628824883,`
+    + `"momentum":[3.4511940969926904,0.6643277752204253,1.7435923203621573],`
+    + `"origin":[0,0,0,0],"lived":null,"escaped":true},`
+    + `{"id":2,"name":"R","parent":0,"daughters":[3,4],"mass":4,"energy":6.241495258674065,`
+    + `"momentum":[-3.4511940969926904,-0.6643277752204253,3.2564076796378423],`
+    + `"origin":[0,0,0,0],"lived":0,"escaped":false},`
+    + `{"id":3,"name":"a","parent":2,"daughters":[],"mass":1,"energy":4.887856270200063,`
+    + `"momentum":[-3.985306903626973,-0.26459077199416514,2.6340955801589274],`
+    + `"origin":[0,0,0,0],"lived":null,"escaped":false},`
+    + `{"id":4,"name":"a","parent":2,"daughters":[],"mass":1,"energy":1.353638988474001,`
+    + `"momentum":[0.5341128066342828,-0.3997370032262601,0.6223120994789145],`
+    + `"origin":[0,0,0,0],"lived":null,"escaped":false}]}`
+  with_tool(() => {
+    result = run_table(table, "-p 0,0,5 -n 1 -s 7 --detector 1000,3000 -f jsonl")
+    expect result.exit_code == 0 and result.stdout == "{line}\n"
+  })
+}
+
+test "the summary covers only what the detector saw" with scenarios {
+  table = """
+    particle A 10
+    particle K 3
+    particle h 7
+    particle a 1
+    particle b 0.5
+    decay A 0.6 K a
+    decay A 0.4 K h  # at threshold, so this K is at rest
+    decay K 3 b b
+    decay K 1 a b b
+    decay K 1 h b
+    lifetime K 1e25
+    lifetime A 1e25
+    """
+  summary = """
+    2,000 events of A, seed 3
+
+    particle  count  per event
+    A          2000     1.0000  decays
+    K          2000     1.0000  decays, 1202 escaped
+    h           798     0.3990  stable
+    a          1401     0.7005  stable
+    b          1596     0.7980  stable
+
+    channel     fraction  expected  observed  count
+    A -> K a         0.6       60%     60.1%   1202
+    A -> K h         0.4       40%     39.9%    798
+    K -> b b           3       75%   75.063%    599
+    K -> a b b         1       25%   24.937%    199
+    K -> h b           1    closed        0%      0
+
+    worst four-momentum imbalance: 3.6e-16 of the parent's energy
+    """
+  with_tool(() => {
+    expect run_table(table, "-p 0,0,0 -n 2000 -s 3 --detector 1,1 -o /dev/null")
+      == CommandResult { stdout: "{summary}\n" }
+  })
+}
+
+test "a particle on the axis stays inside the narrowest detector" with scenarios {
+  table = "{two_channels}\nlifetime A 0.455\n"
+  summary = """
+    100 events of A, seed 2
+
+    particle  count  per event
+    A           100     1.0000  decays
+    a           175     1.7500  stable
+    b            25     0.2500  stable
+
+    channel   fraction  expected  observed  count
+    A -> a a         3       75%       75%     75
+    A -> a b         1       25%       25%     25
+
+    worst four-momentum imbalance: 2.8e-16 of the parent's energy
+    """
+  with_tool(() => {
+    expect run_table(table, "-p 0,0,-50 -n 100 -s 2 --detector 1e-20,1e20 -o /dev/null")
+      == CommandResult { stdout: "{summary}\n" }
+  })
+}
+
+test "the starting particle can escape" with scenarios {
+  table = "{two_channels}\nlifetime A 0.455\n"
+  summary = """
+    100 events of A, seed 2
+
+    particle  count  per event
+    A           100     1.0000  decays, 100 escaped
+
+    channel   fraction  expected  observed  count
+    A -> a a         3       75%         -      0
+    A -> a b         1       25%         -      0
+
+    worst four-momentum imbalance: 0 of the parent's energy
+    """
+  with_tool(() => {
+    expect run_table(table, "-p 0,0,-50 -n 100 -s 2 --detector 1e20,1e-20 -o /dev/null")
+      == CommandResult { stdout: "{summary}\n" }
+  })
+}
+
+test "a detector needs a lifetime line, whether or not the chain can be finished" with scenarios {
+  with_tool(() => {
+    expect run_table(two_channels, "--detector 1000,3000")
+      == refusal(2, "--detector needs a `lifetime` line, and t.txt has none")
+    expect run_command("toy stuck --detector 1,1").exit_code == 2
+  })
+}
+
+test "a detector needs two numbers above 0, within the table's limits" with scenarios {
+  table = "{two_channels}\nlifetime a 0\n"
+  with_tool(() => {
+    for size in ["", "1", "1,2,3", "1,2,"] {
+      expect run_table(table, "--detector={size}")
+        == refusal(2, "--detector needs two numbers, as in 1000,3000")
+    }
+
+    for (number, problem) in [
+      ("0", "isn't above 0"),
+      ("-1", "isn't above 0"),
+      ("", "isn't a number"),
+      ("inf", "isn't a number"),
+      ("2e25", "is larger than 1e25"),
+      ("1e-61", "has more than 60 decimal places"),
+    ] {
+      refused = refusal(2, "--detector: \"{number}\" {problem}")
+      expect run_table(table, "--detector {number},1") == refused
+      expect run_table(table, "--detector 1,{number}") == refused
+    }
+
+    expect run_table(table, "--detector 1e-60,1e25").exit_code == 0
+  })
+}
+
+test "a chain that can't be finished is refused, even if it would always escape" with scenarios {
+  ending = each("decay b 1 A A", "decay b 1 b g", "decay b 1 g g\ndecay g 1 g g")
+  table = "{two_channels}\nparticle g 0\nlifetime A 1e25\n{ending}\n"
+  with_tool(() => {
+    without = run_table(table, "-p 1,2,3")
+    expect without.exit_code == 1
+    expect run_table(table, "-p 1,2,3 --detector 1,1") == without
+  })
+}

@@ -13,13 +13,14 @@ pub fn write<E>(
   format: Format,
   catalog: Catalog,
   event: Event,
+  has_detector: Bool,
   edit buffer: Text,
   add: fn([u8]) fails E,
 ) {
   buffer.clear()
   match format {
     :tree => draw_tree(catalog, event, edit buffer, add)
-    :jsonl => json.encode_to(record_of(catalog, event), edit buffer)
+    :jsonl => json.encode_to(record_of(catalog, event, has_detector), edit buffer)
   }
 
   buffer.push('\n')
@@ -66,6 +67,7 @@ fn describe(catalog: Catalog, particle: Particle, edit buffer: Text) {
     if particle.decay is some(decay) { buffer.add("  lived={decay.lived}") }
   }
 
+  if particle.has_escaped { buffer.add("  escaped") }
   buffer.push('\n')
 }
 
@@ -82,14 +84,15 @@ data ParticleRecord {
   momentum: [F64; 3],
   origin: [F64; 4]?,
   lived: F64??,
+  escaped: Bool?,
 }
 
 EventRecord is Json
 ParticleRecord is Json
 
-fn record_of(catalog: Catalog, event: Event) -> EventRecord {
+fn record_of(catalog: Catalog, event: Event, has_detector: Bool) -> EventRecord {
   particles = List.filled_by(event.particles.size, id => {
-    Particle { species, parent, motion, origin, decay, .. } = event.particles[id]
+    Particle { species, parent, motion, origin, decay, has_escaped } = event.particles[id]
     ParticleRecord {
       id,
       name: catalog.species[species].name,
@@ -104,6 +107,7 @@ fn record_of(catalog: Catalog, event: Event) -> EventRecord {
       momentum: [motion.momentum.x, motion.momentum.y, motion.momentum.z],
       origin: if catalog.has_lifetimes { [origin.ct, origin.x, origin.y, origin.z] } else { none },
       lived: if catalog.has_lifetimes { some(decay?.lived) } else { none },
+      escaped: if has_detector { has_escaped } else { none },
     }
   })
 
