@@ -8,6 +8,9 @@ import ./motion { Motion }
 import ./plan { Plan }
 import ./stopping { never_stop }
 
+// Room for this many particles saves most events from moving their list as it grows.
+const usual_size = 16
+
 // The starting particle comes first, and each generation follows the one before it.
 pub data Event { number: Int, particles: List<Particle> }
 
@@ -73,9 +76,9 @@ pub fn generate<E>(
 
   var rng = random.stream(seed, number)
   mass = plan.catalog.species[plan.start].rounded_mass
-  var particles: List<Particle> = [
-    Particle { species: plan.start, parent: none, motion: Motion(mass, momentum) },
-  ]
+  var particles = List<Particle>()
+  if not plan.catalog.species[plan.start].is_stable() { particles.reserve(usual_size) }
+  particles.push(Particle { species: plan.start, parent: none, motion: Motion(mass, momentum) })
 
   var at = 0
   while at < particles.size {
