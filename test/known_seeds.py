@@ -20,7 +20,17 @@ RUNS = {
     "B -n 1000 -s 9223372036854775807": "1f8b38ec4449037dc5d6a7c1bee5d61d",
 }
 
-for arguments, expected in RUNS.items():
-    command = [os.environ["PROGRAM"], TABLE, *arguments.split(), "-f", "jsonl"]
-    events = subprocess.run(command, check=True, capture_output=True).stdout
-    assert hashlib.sha256(events).hexdigest()[:32] == expected, f"the events of {arguments} changed"
+# These runs add LIFETIMES to the table. They're from the first version that had lifetimes.
+LIFETIMES = "lifetime A 0.5\nlifetime B 2\n"
+TIMED_RUNS = {
+    "A -n 5000 -s 7 -p 1,-2,30": "99ea94d006a8ef20da376c10eefa44da",
+    "A -n 5000 -s 7 -p 1,-2,30 --detector 1,5": "ca8cb26fadf67df58fe2295645d21d0b",
+}
+
+Path("timed").write_text(TABLE.read_text() + LIFETIMES)
+for table, runs in [(TABLE, RUNS), ("timed", TIMED_RUNS)]:
+    for arguments, expected in runs.items():
+        command = [os.environ["PROGRAM"], table, *arguments.split(), "-f", "jsonl"]
+        events = subprocess.run(command, check=True, capture_output=True).stdout
+        digest = hashlib.sha256(events).hexdigest()[:32]
+        assert digest == expected, f"the events of {table} {arguments} changed"
