@@ -77,7 +77,7 @@ pub fn generate<E>(
   var rng = random.stream(seed, number)
   mass = plan.catalog.species[plan.start].rounded_mass
   var particles = List<Particle>()
-  if not plan.catalog.species[plan.start].is_stable() { particles.reserve(usual_size) }
+  particles.reserve(usual_size)
   particles.push(Particle { species: plan.start, parent: none, motion: Motion(mass, momentum) })
 
   var at = 0
