@@ -65,6 +65,21 @@ pub fn generate<E>(
     every particle in result.particles { is_conserved(result.particles, particle) }
   }
 
+  claim if succeeds {
+    result.particles[0].origin == Point { ct: 0.0, x: 0.0, y: 0.0, z: 0.0 }
+  }
+
+  claim if succeeds and plan.catalog.has_lifetimes {
+    every particle in result.particles { begins_at_its_vertex(result.particles, particle) }
+  }
+
+  claim if succeeds {
+    every particle in result.particles { not particle.has_escaped }
+  }
+
+  // Every channel and momentum is settled before the first proper time is drawn.
+  claim before decay(_, _, _, _, _) { draw_proper_time never called }
+
   // The stream is started once, from this seed and this number.
   claim random.stream.calls.size == 1
   claim before random.stream(its_seed, index) { its_seed == seed and index == number }
@@ -95,6 +110,8 @@ pub fn generate<E>(
     // The particles that are waiting haven't had their draw.
     invariant decay.calls.size == particles.count(particle => particle.decay is not none)
 
+    invariant every particle in particles { not particle.has_escaped }
+
     checkpoint()
     if not plan.catalog.species[particles[at].species].is_stable() {
       (channel, daughters) = decay(plan, particles[at], at, edit rng, checkpoint)
@@ -113,7 +130,22 @@ pub fn generate<E>(
 
 // Gives each particle its origin, and each decay its proper time.
 fn add_flights(catalog: Catalog, edit particles: List<Particle>, edit rng: Rng) {
+  proved require every at, particle in particles {
+    if particle.parent is some(parent) { parent < at }
+  }
+
+  claim particles.size == (old particles).size
+  claim every at, particle in particles { differs_only_in_flight((old particles)[at], particle) }
+  claim every particle in particles { begins_at_its_vertex(particles, particle) }
+
   for at in 0..particles.size {
+    invariant particles.size == (old particles).size
+    invariant every i, particle in particles {
+      differs_only_in_flight((old particles)[i], particle)
+    }
+
+    invariant every i in 0..at { begins_at_its_vertex(particles, particles[i]) }
+
     if particles[at].parent is some(parent) {
       particles[at].origin = particles[parent].decay_point()
     }
@@ -121,6 +153,26 @@ fn add_flights(catalog: Catalog, edit particles: List<Particle>, edit rng: Rng) 
     lifetime = catalog.species[particles[at].species].lifetime
     if edit particles[at].decay is some(done) { done.lived = draw_proper_time(lifetime, edit rng) }
   }
+}
+
+// A daughter begins exactly where its parent's flight ends, and not before that flight began.
+spec fn begins_at_its_vertex(particles: [Particle], particle: Particle) -> Bool {
+  at = particle.parent else return true
+  parent = particles.get(at) else return false
+  done = parent.decay else return false
+  identical(particle.origin, flight.end_of_flight(parent.origin, done.lived, parent.motion))
+    and not particle.origin.ct < parent.origin.ct
+}
+
+spec fn differs_only_in_flight(before: Particle, after: Particle) -> Bool {
+  after.species == before.species
+    and after.parent == before.parent
+    and identical(after.motion, before.motion)
+    and after.has_escaped == before.has_escaped
+    and (after.parent is not none or identical(after.origin, before.origin))
+    and after.decay?.channel == before.decay?.channel
+    and after.decay?.start == before.decay?.start
+    and after.decay?.end == before.decay?.end
 }
 
 spec fn has_its_mass(catalog: Catalog, particle: Particle) -> Bool {
@@ -186,6 +238,7 @@ fn decay<E>(
     every daughter in result.1 {
       has_its_mass(plan.catalog, daughter)
         and daughter.decay is none
+        and not daughter.has_escaped
         and daughter.parent == position
     }
   }

@@ -13,9 +13,22 @@ pub fn draw_proper_time(mean: F64, edit rng: Rng) -> F64 {
   mean * (1.0 - rng.float()).ln().abs()  // A minus sign would turn ln 1 into -0.
 }
 
+// This is README.md's formula, so it's kept apart from the code's.
+pub spec fn end_of_flight(origin: Point, lived: F64, motion: Motion) -> Point {
+  Point {
+    ct: origin.ct + lived * (motion.energy / motion.mass),
+    x: origin.x + lived * (motion.momentum.x / motion.mass),
+    y: origin.y + lived * (motion.momentum.y / motion.mass),
+    z: origin.z + lived * (motion.momentum.z / motion.mass),
+  }
+}
+
 // Returns where a particle that leaves this point is, once it has lived for this proper time.
 pub fn Point.after(self, lived: F64, motion: Motion) -> Point {
-  require motion.mass > 0.0
+  require lived >= 0.0, motion.mass > 0.0
+
+  claim identical(result, end_of_flight(self, lived, motion))
+  claim not result.ct < @ct
 
   Point {
     ct: @ct + lived * (motion.energy / motion.mass),
