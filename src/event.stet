@@ -194,12 +194,12 @@ spec fn is_finished(catalog: Catalog, particles: [Particle], particle: Particle)
 
 // Every particle but the first comes from one earlier decay, and the two name each other. So no
 // particle appears from nowhere, and no two decays share a daughter.
-spec fn is_tree(particles: [Particle]) -> Bool {
+pub spec fn is_tree(particles: [Particle]) -> Bool {
   (every at in 0..particles.size { has_its_parent(particles, at) })
     and (every at in 0..particles.size { has_its_daughters(particles, at) })
 }
 
-spec fn has_its_parent(particles: [Particle], at: Size) -> Bool {
+pub spec fn has_its_parent(particles: [Particle], at: Size) -> Bool {
   particle = particles.get(at) else return false
   parent = particle.parent else return at == 0
   parent < at and particles[parent].decay is some(done) and done.start <= at < done.end
