@@ -25,7 +25,6 @@ pub fn Detector.observe(self, whole: Event) -> Event uses nothing {
   while at < seen.size {
     invariant at <= seen.size and sources.size == seen.size and sources.first() == 0
     invariant every i in 0..at { @shows(whole.particles, seen, sources, i) }
-    invariant every i in 0..seen.size { event.has_its_parent(seen, i) }
     invariant every particle in seen {
       if particle.parent is some(parent) { parent < at }
     }

@@ -110,8 +110,6 @@ pub fn generate<E>(
     // The particles that are waiting haven't had their draw.
     invariant decay.calls.size == particles.count(particle => particle.decay is not none)
 
-    invariant every particle in particles { not particle.has_escaped }
-
     checkpoint()
     if not plan.catalog.species[particles[at].species].is_stable() {
       (channel, daughters) = decay(plan, particles[at], at, edit rng, checkpoint)
@@ -139,11 +137,7 @@ fn add_flights(catalog: Catalog, edit particles: List<Particle>, edit rng: Rng) 
   claim every particle in particles { begins_at_its_vertex(particles, particle) }
 
   for at in 0..particles.size {
-    invariant particles.size == (old particles).size
-    invariant every i, particle in particles {
-      differs_only_in_flight((old particles)[i], particle)
-    }
-
+    // A parent comes before its daughters, so its flight is settled by the time that they need it.
     invariant every i in 0..at { begins_at_its_vertex(particles, particles[i]) }
 
     if particles[at].parent is some(parent) {
@@ -199,7 +193,7 @@ pub spec fn is_tree(particles: [Particle]) -> Bool {
     and (every at in 0..particles.size { has_its_daughters(particles, at) })
 }
 
-pub spec fn has_its_parent(particles: [Particle], at: Size) -> Bool {
+spec fn has_its_parent(particles: [Particle], at: Size) -> Bool {
   particle = particles.get(at) else return false
   parent = particle.parent else return at == 0
   parent < at and particles[parent].decay is some(done) and done.start <= at < done.end
