@@ -1,5 +1,5 @@
 #!/usr/bin/env python3
-"""Compares the built program's runs of the sample tables, with and without a detector."""
+"""Compares the built program's runs with and without a detector."""
 import json
 import math
 import os
@@ -9,12 +9,12 @@ from fractions import Fraction
 from pathlib import Path
 
 EXAMPLES = Path(__file__).parent / "../examples"
-TIMED = "mesons_with_lifetimes.txt"
+TIMED = EXAMPLES / "mesons_with_lifetimes.txt"
 
 
 def run(table, arguments):
     """Returns the events, and the words of each row of the summary."""
-    command = [os.environ["PROGRAM"], EXAMPLES / table, *arguments.split(), "-f", "jsonl"]
+    command = [os.environ["PROGRAM"], table, *arguments.split(), "-f", "jsonl"]
     result = subprocess.run(command, check=True, capture_output=True, text=True)
     events = [json.loads(line)["particles"] for line in result.stdout.splitlines()]
     return events, [row.split() for row in result.stderr.splitlines()]
@@ -68,7 +68,7 @@ def check_summary(rows, events):
 
 
 for arguments in ["B0 -p 0,0,50 -n 2000 -s 7", "B0 -p 1,2,-3 -n 2000 -s -1"]:
-    plain, plain_rows = run("mesons.txt", arguments)
+    plain, plain_rows = run(EXAMPLES / "mesons.txt", arguments)
     whole, whole_rows = run(TIMED, arguments)
     assert [list(map(without_flight, particles)) for particles in whole] == plain
     assert whole_rows == plain_rows
@@ -83,3 +83,12 @@ beam, _ = run(TIMED, "K0S -p 0,0,15 -n 20000 --detector 1,1000")
 share = math.exp(-1000 / (26.84 * 15 / 0.497611))
 escaped = sum(particles[0]["escaped"] for particles in beam)
 assert abs(escaped - share * len(beam)) < 4 * math.sqrt(len(beam) * share * (1 - share)), escaped
+
+# A tree of 32,767 particles, of which the detector loses a part.
+lines = [f"particle T{level} {3**level}\nlifetime T{level} 1" for level in range(15)]
+lines += [f"decay T{level + 1} 1 T{level} T{level}" for level in range(14)]
+Path("tree").write_text("\n".join(lines))
+[whole], _ = run("tree", "T14")
+[seen], rows = run("tree", "T14 --detector 100,100")
+assert seen == seen_by(100, 100, whole) and 1000 < len(seen) < len(whole), len(seen)
+check_summary(rows, [seen])

@@ -147,6 +147,8 @@ check_run(["particle A 10", "particle b 0.14", "decay A 1" + " b" * 30], "A", "0
 ladder = [f"particle L{level} 1000.{level:05}" for level in range(20_001)] + ["particle g 0"]
 ladder += [f"decay L{level + 1} 1 L{level} g" for level in range(20_000)]
 check_run(ladder, "L20000", "1,2,3", 1, with_trees=False)
+lifetimes = [f"lifetime L{level} 1e25" for level in range(20_001)]
+check_run(ladder + lifetimes, "L20000", "1,2,3", 1, with_trees=False)
 
 # A tree of 32,767 particles.
 tree = [f"particle T{level} {3**level}" for level in range(15)]
