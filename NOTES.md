@@ -35,6 +35,8 @@ None.
 - A channel exactly at its threshold is open, even if that gives a photon no energy.
 - If all of a particle's open channels have a fraction of 0, no channel remains.
 - An event depends on the seed and its own number, so a longer run begins with a shorter one's events.
+- For a given seed, changing one particle's lifetime changes no other's proper time.
+- `--detector` with no lifetime line exits with 2, even if the chain couldn't be finished either.
 - Names are case-sensitive. An antiparticle needs its own lines.
 - A particle that's declared twice is an error. A channel that's listed twice counts as two.
 - The summary lists only the particles that appeared, with all of their channels.

@@ -1,7 +1,8 @@
 # decay
 
 Simulates chains of particle decays from your table of masses and branching fractions, and writes
-each event's tree, in the laboratory's frame, and a summary of counts. Spin is ignored.
+each event's tree, in the laboratory's frame, and a summary of counts. Given lifetimes, it says where
+each decay happens, and which particles escape a detector. Spin is ignored.
 
     stet build -o tmp/decay
     tmp/decay examples/mesons.txt B0 --momentum 0,0,50
@@ -12,6 +13,7 @@ each event's tree, in the laboratory's frame, and a summary of counts. Spin is i
 | `-p`, `--momentum PX,PY,PZ` | the starting particle's momentum | `0,0,0` |
 | `-n`, `--events N` | how many events | 1 |
 | `-s`, `--seed N` | an integer. Give each independent sample its own | 1 |
+| `--detector R,Z` | the radius and half-length of a cylinder that particles can escape from | none |
 | `-f`, `--format NAME` | `tree` to read, or `jsonl` to analyze | `tree` |
 | `-o`, `--out FILE` | where the events go. `/dev/null` leaves just the summary | standard output |
 
@@ -51,9 +53,15 @@ same `--out`.
     decay pi0 0.98823  gamma gamma
     decay pi0 1.174e-2 e+ e- gamma
 
+    # lifetime NAME CTAU
+    lifetime pi0 2.5e-5
+
 Lines may come in any order. A particle with no `decay` line is stable. Fractions are relative, and
 needn't add up to 1. Use any one unit for masses and momenta, with c = 1. A number may be up to 1e25,
 with up to 60 decimal places. Masses are compared exactly as written, so 0.3 can decay to 0.1 and 0.2.
+
+CTAU is c times the mean proper lifetime, in any one unit of length. A particle may have one
+`lifetime` line, and without it decays where it's made. A stable particle's lifetime is unused.
 
 A `#` begins a comment, even inside a word. The file is UTF-8, and its lines end in LF or CR LF. Any
 other line break, such as CR alone, is refused.
@@ -72,9 +80,50 @@ Three or more daughters are spread evenly over Lorentz-invariant phase space, an
 unweighted. The sample table runs at about 100,000 events a second. A decay's cost grows as the cube
 of its number of daughters, to a few milliseconds for 20 and about half a second for 100.
 
+## Flight
+
+A point is (ct, x, y, z) in the laboratory, and the starting particle is made at (0, 0, 0, 0). Each
+unstable particle draws a proper time s, exponentially distributed with mean CTAU. It decays at its
+origin plus s × (E, px, py, pz) / mass, which is the origin of all its daughters. Adding or changing
+lifetimes changes none of a seed's channels, energies or momenta.
+
+If the table has any `lifetime` line, each particle in `jsonl` has `"origin":[ct,x,y,z],"lived":s`
+after its momentum, with null for s if it didn't decay. Its line in a tree gains
+`origin=(ct, x, y, z)`, and `lived=s` if it decayed.
+
+## The detector
+
+`--detector R,Z` is the cylinder x² + y² ≤ R², |z| ≤ Z, in the lifetimes' unit. It needs two numbers
+above 0, and a table with a `lifetime` line. A particle that would decay outside it escapes, and is
+written with no daughters. A stable particle never escapes. Each particle in `jsonl` ends with
+`"escaped":true` or `"escaped":false`, and in a tree an escaped one's line ends with `escaped`.
+
+Each event is the one that you'd get without the detector, less the descendants of escaped particles,
+so detectors can be compared event by event. The rest keep their order, and ids are still positions
+in the list. The summary covers only what was written. A channel's "observed" is its share of the
+particles that did decay, or `-` if none did.
+
+The second sample table has lifetimes in mm. Here over a quarter of the K0S leave a detector that's
+1 m across and 2 m long.
+
+    tmp/decay examples/mesons_with_lifetimes.txt B0 -p 0,0,50 -n 100000 --detector 500,1000 -o /dev/null
+
+    100,000 events of B0, seed 1
+
+    particle   count  per event
+    B0        100000     1.0000  decays
+    …
+    K0S         1130     0.0113  decays, 316 escaped
+    …
+    channel                    fraction  expected  observed   count
+    …
+    K0S -> pi+ pi-                0.692   69.269%   71.376%     581
+    K0S -> pi0 pi0                0.307   30.731%   28.624%     233
+    …
+
 ## What's proved, checked and tested
 
-Proved of every event that's generated, for the table as it was read:
+Proved of every event that's generated, before any detector, for the table as it was read:
 - No decay has daughters that outweigh the parent, or a fraction of 0.
 - A particle's channel is the outcome of one weighted draw. Every channel that the rule above allows
   is in that draw once, with the table's fraction, rounded to a float.
@@ -82,6 +131,18 @@ Proved of every event that's generated, for the table as it was read:
 - The event is a tree. Every particle but the first comes from one decay, and names that parent.
 - Every particle has its table mass, rounded to a float, at any speed. Its E² − p² is that mass
   squared to within 2e-15 of E², plus 1e-50. That says nothing at energies below 1e-25.
+- The starting particle begins at (0, 0, 0, 0). If the table has lifetimes, every daughter begins
+  exactly at its parent's origin plus s × (E, px, py, pz) / mass, as floats give it, and not before
+  its parent was made. The size of that rounding is only tested.
+- No proper time is drawn until every channel and momentum has been, and adding the flights changes
+  none of them. That those earlier draws ignore the lifetimes is only tested.
+
+Proved of what a detector sees of an event, with x² + y² and R² worked out in floats:
+- Every decay that's left is inside it. A particle that's left has escaped if, and only if, its decay
+  would be outside, and then it has no daughters.
+- It's a tree from the same starting particle. Each particle has the kind, energy, momentum and origin
+  that it had, and unless it escaped, the same channel, proper time and daughters. That the list keeps
+  its order, and that this is the event that's written and counted, are only tested.
 
 Proved of a run:
 - Its events are generated in order from 1, and each starts one random stream, from your seed and its
@@ -104,8 +165,10 @@ Only tested:
 - that channels are taken at their odds, in whole events and in every generation
 - that daughters favor no direction, plane or handedness in their parent's frame
 - boosts and phase space, against known spectra and angles, and the method of Raubold and Lynch
-- that decays are independent, within an event, between events and between seeds, and that a few
-  chosen seeds share no event. The safe range of seeds above was worked out by hand.
+- that proper times are exponential, with the table's means
+- that channels, directions and times are independent, within an event, between events and between
+  seeds, and that a few chosen seeds share no event. The safe range of seeds above was worked out by
+  hand.
 - that a seed repeats its events, and that known seeds give the first version's, to the last digit
 - which particles a chain can reach, and so the refusal of a dead end further down, a massless parent
   or a chain that might never end, against a plain model. That an event gets finished isn't proved.
