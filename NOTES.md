@@ -6,8 +6,10 @@ None.
 ## Rules that must always hold
 1. Energy and momentum balance at every decay, within rounding error.
 2. Every particle keeps the mass that my table gives it, even near light speed.
-3. A channel whose daughters outweigh the parent is never chosen, and no other is ruled out for mass.
-4. The channels that remain keep their relative odds. If none remains, I'm told.
+3. A channel whose daughters outweigh the parent is never chosen, even if I force it, and no other is
+   ruled out for mass.
+4. For a particle that I didn't force, the channels that remain keep their relative odds, in every
+   generation. If none remains for a particle, forced or not, I'm told.
 5. Every chain goes on until only stable particles are left, apart from any that escape my detector.
 6. The same table and seed always give me the same events, to the last digit. Later versions do too,
    and as fast.
@@ -25,6 +27,10 @@ None.
 14. For a given seed, adding or changing lifetimes changes no channel, energy or momentum, to the
     last digit. A detector only removes decays, and changes no energy, momentum or origin of what's
     left.
+15. A forced particle never decays by any other channel.
+16. Wherever deleting a parent's other decay lines gives events, `--force` gives the same ones for the
+    same seed, to the last digit. The forced line's fraction makes no difference to them.
+17. Forcing changes no "fraction" or "expected" in the summary.
 
 ## Other rules
 - A run is refused before any event if its chain could reach a particle with no channel left, however
@@ -32,11 +38,15 @@ None.
 - So is a run that could reach a cycle, such as `A -> A gamma`, or a massless particle with an open
   channel.
 - A detector lifts neither refusal, even if the particle at fault would always escape.
+- Both refusals go by the chain as it's forced. So `--force` can avoid a dead end or a cycle, or lead
+  to one. A forced channel that's closed leaves its parent with none, which only matters if the chain
+  could reach that parent.
 - A channel exactly at its threshold is open, even if that gives a photon no energy.
-- If all of a particle's open channels have a fraction of 0, no channel remains.
+- If all of a particle's open channels have a fraction of 0, no channel remains, unless I force one.
 - An event depends on the seed and its own number, so a longer run begins with a shorter one's events.
 - For a given seed, changing one particle's lifetime changes no other's proper time.
 - `--detector` with no lifetime line exits with 2, even if the chain couldn't be finished either.
+- So does a bad `--force`, even for a parent that never appears. Giving the same one twice is bad.
 - Names are case-sensitive. An antiparticle needs its own lines.
 - A particle that's declared twice is an error. A channel that's listed twice counts as two.
 - The summary lists only the particles that appeared, with all of their channels.
