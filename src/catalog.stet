@@ -3,6 +3,8 @@
 //   particle NAME MASS
 //   decay PARENT FRACTION DAUGHTER DAUGHTER...
 //   lifetime NAME CTAU
+//
+// A run may also force a particle to take one of its channels.
 import ./exact { Exact }
 
 pub data Channel {
@@ -17,7 +19,8 @@ pub data Species {
   mass: Exact,
   rounded_mass: F64,  // the nearest float, for the kinematics
   channels: List<Channel> = [],
-  lifetime: F64 = 0.0,  // c times the mean proper lifetime
+  lifetime: F64 = 0.0,   // c times the mean proper lifetime
+  forced: Size? = none,  // the position of the only channel that it may take
 }
 
 pub type Catalog {
@@ -29,7 +32,8 @@ pub type Catalog {
 // The float that the kinematics use is the exact mass, rounded.
 pub spec fn Species.is_well_formed(self, species_count: Int) -> Bool {
   identical(@rounded_mass, @mass.to_float())
-    and every channel in @channels { channel.is_well_formed(species_count) }
+    and (every channel in @channels { channel.is_well_formed(species_count) })
+    and if @forced is some(at) { at < @channels.size }
 }
 
 // So is the float that the random choice uses, and there are two or more known daughters.
@@ -49,6 +53,12 @@ pub fn Catalog.find(self, name: Str) -> Size? { @species.find_where(each => each
 
 // Gives the names with a space between them, as in "pi+ pi-".
 pub fn Catalog.names(self, ids: [Size]) -> Text { ids.map(id => @species[id].name).join(" ") }
+
+pub fn Catalog.force(edit self, id: Size, channel: Size) {
+  require id < @species.size and channel < @species[id].channels.size
+
+  @species[id].forced = channel
+}
 
 pub fn parse(text: Str) -> Catalog {
   var species = List<Species>(), ids = Map<Text, Size>()

@@ -1,4 +1,4 @@
-// Which of a particle's channels its mass allows, and the choice among them.
+// Which of a particle's channels its mass and any forcing allow, and the choice among them.
 import big { Nat }
 import random { Rng }
 import ./catalog { Catalog, Channel, Species }
@@ -16,10 +16,15 @@ pub spec fn outweighs(catalog: Catalog, channel: Channel, parent: Species) -> Bo
   channel.daughters.sum(id => mass_of(catalog, id)) > parent.mass.units.value()
 }
 
+// Forcing overrules the fractions, but not the masses.
 pub spec fn can_happen(catalog: Catalog, parent: Species, at: Size) -> Bool {
   at < parent.channels.size
     and not outweighs(catalog, parent.channels[at], parent)
-    and parent.channels[at].fraction.units.value() > 0
+    and if parent.forced is some(forced) {
+      at == forced
+    } else {
+      parent.channels[at].fraction.units.value() > 0
+    }
 }
 
 pub fn daughters_mass(catalog: Catalog, channel: Channel) -> Exact {
@@ -37,11 +42,15 @@ pub fn released_energy(catalog: Catalog, parent: Species, channel: Channel) -> E
   Exact { units: try parent.mass.units.checked_sub(daughters_mass(catalog, channel).units) }
 }
 
-// It has all the channels that can happen and no others, once each, at the table's fractions.
+// It has all the channels that can happen and no others, once each. They're at the table's
+// fractions, except that a forced one is at 1.
 pub spec fn Menu.is_for(self, catalog: Catalog, parent: Species) -> Bool {
   (every i, at in @channels {
     can_happen(catalog, parent, at)
-      and identical(@fractions[i], parent.channels[at].rounded_fraction)
+      and identical(
+        @fractions[i],
+        if parent.forced is none { parent.channels[at].rounded_fraction } else { 1.0 },
+      )
   })
     and (every at in 0..parent.channels.size {
       if can_happen(catalog, parent, at) { @channels.has(at) }
@@ -51,6 +60,19 @@ pub spec fn Menu.is_for(self, catalog: Catalog, parent: Species) -> Bool {
 
 pub fn Menu.of(catalog: Catalog, parent: Species) -> Menu {
   claim result.is_for(catalog, parent)
+
+  at = parent.forced else return Menu.unforced(catalog, parent)
+  if released_energy(catalog, parent, parent.channels[at]) is none {
+    return Menu { channels: [], fractions: [] }
+  }
+
+  // It's still drawn, as a table's only channel would be, so that a seed gives the same events.
+  Menu { channels: [at], fractions: [1.0] }
+}
+
+// Returns the menu that the table alone gives, whether or not the particle is forced.
+pub fn Menu.unforced(catalog: Catalog, parent: Species) -> Menu {
+  claim if parent.forced is none { result.is_for(catalog, parent) }
 
   var channels = List<Size>(), fractions = List<F64>()
   for at, channel in parent.channels {

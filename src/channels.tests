@@ -1,10 +1,11 @@
 import ./catalog as catalogs
 
 // Returns the menu of a parent A with this mass, whose channels lead to b, c and a massless g.
-fn menu_for(mass: Str, decays: [Str]) -> Menu {
+fn menu_for(mass: Str, decays: [Str], forced: Size? = none) -> Menu {
   lines = decays.map(decay => "decay A {decay}\n").join("")
-  catalog =
+  var catalog =
     catalogs.parse("particle A {mass}\nparticle b 0.1\nparticle c 0.2\nparticle g 0\n{lines}")
+  if forced is some(at) { catalog.force(0, at) }
   Menu.of(catalog, catalog.species[0])
 }
 
@@ -28,4 +29,16 @@ test "the channels that remain keep their relative odds" {
   expect (counts[2] - 30_000).abs() < 440
   expect (counts[4] - 10_000).abs() < 360
   expect counts[1] == 0 and counts[3] == 0
+}
+
+test "a forced channel is the only one, whatever its fraction" {
+  fraction = each("0", "1e-60", "1e25")
+  menu = menu_for("1", ["1 b b", "{fraction} b c", "1 c c"], forced: 1)
+  var rng = random.new(1)
+  expect menu.channels == [1] and menu.pick(edit rng) == 0
+}
+
+test "a forced channel that's closed leaves no channel" {
+  expect menu_for("0.3", ["1 b b", "1 b c"], forced: 1).channels == [1]
+  expect menu_for("0.29999999999999999999999999", ["1 b b", "1 b c"], forced: 1).channels.is_empty()
 }

@@ -99,7 +99,8 @@ pub fn Obstacle.describe(self, catalog: Catalog) -> Text {
   match self {
     :no_channel(id) => {
       species = catalog.species[id]
-      reasons = species.channels.map(channel => "\n  {why_excluded(catalog, species, channel)}")
+      reasons =
+        List.filled_by(species.channels.size, at => "\n  {why_excluded(catalog, species, at)}")
       "no decay channel remains for {species.name}, whose mass is {species.mass}{reasons.join("")}"
     }
     :massless(id) => "{catalog.species[id].name} is massless, so it has no rest frame to decay in"
@@ -110,8 +111,11 @@ pub fn Obstacle.describe(self, catalog: Catalog) -> Text {
   }
 }
 
-fn why_excluded(catalog: Catalog, parent: Species, channel: Channel) -> Text {
-  reason = if channels.released_energy(catalog, parent, channel) is none {
+fn why_excluded(catalog: Catalog, parent: Species, at: Size) -> Text {
+  channel = parent.channels[at]
+  reason = if parent.forced is some(forced) and forced != at {
+    "another channel is forced"
+  } else if channels.released_energy(catalog, parent, channel) is none {
     "the daughters weigh {channels.daughters_mass(catalog, channel)}"
   } else {
     "the fraction is 0"

@@ -2,8 +2,9 @@ import random { Rng }
 import ./catalog as catalogs
 
 // Returns what stands in the way of a run that starts with A. A semicolon separates the lines.
-fn obstacle(lines: Str) -> Text {
-  catalog = catalogs.parse("particle A 10; particle g 0; {lines}".replace(";", "\n"))
+fn obstacle(lines: Str, forced: Size? = none) -> Text {
+  var catalog = catalogs.parse("particle A 10; particle g 0; {lines}".replace(";", "\n"))
+  if forced is some(at) { catalog.force(0, at) }
   _ = Plan(catalog, 0) catch e { return e.describe(catalog) }
   "none"
 }
@@ -44,8 +45,24 @@ test "a chain that could go round for ever is refused" {
   expect obstacle("particle B 9; decay A 1 B g; decay B 1 A g; decay B 1 g g") == "none"
 }
 
+test "a forced channel that's closed is refused, though another is open" {
+  expect obstacle("particle B 6; decay A 1 B g; decay A 1 B B", forced: 1) == """
+    no decay channel remains for A, whose mass is 10
+      A -> B g: another channel is forced
+      A -> B B: the daughters weigh 12
+    """
+}
+
+test "forcing can avoid an obstacle, or lead to one" {
+  trouble = each("decay B 1 B B", "decay B 1 B g", "particle Z 0; decay B 1 Z g; decay Z 1 g g")
+  refused = obstacle("particle B 6; decay A 1 B g; {trouble}")
+  expect refused != "none"
+  expect obstacle("particle B 6; decay A 0 g g; decay A 1 B g; {trouble}", forced: 0) == "none"
+  expect obstacle("particle B 6; decay A 1 g g; decay A 0 B g; {trouble}", forced: 1) == refused
+}
+
 // A plain model of a table. Its particles are named 0, 1 and so on, and a run starts with 0.
-data Line { parent: Int, fraction: Int, daughters: List<Int> }
+data Line { parent: Int, fraction: Int, daughters: List<Int>, is_forced: Bool = false }
 data Model { masses: List<Int>, lines: List<Line> }
 
 // The masses are few and small, so that ties, massless particles and cycles are common.
@@ -69,9 +86,30 @@ fn Model.table(self) -> Text {
   text
 }
 
+fn Model.is_forced(self, id: Int) -> Bool {
+  @lines.any(line => line.parent == id and line.is_forced)
+}
+
+fn Model.force_some(edit self, edit rng: Rng) {
+  for at in 0..@lines.size {
+    if not @is_forced(@lines[at].parent) and rng.chance(0.4) { @lines[at].is_forced = true }
+  }
+}
+
+fn Model.catalog(self) -> Catalog {
+  var catalog = catalogs.parse(@table())
+  for at, line in @lines {
+    position = @lines[..at].count(earlier => earlier.parent == line.parent)
+    if line.is_forced { catalog.force(line.parent, position) }
+  }
+
+  catalog
+}
+
 fn Model.daughters_of(self, id: Int) -> List<Int> {
   @lines
-    .filter(line => line.parent == id and line.fraction > 0)
+    .filter(line => line.parent == id)
+    .filter(line => if @is_forced(id) { line.is_forced } else { line.fraction > 0 })
     .filter(line => line.daughters.sum(daughter => @masses[daughter]) <= @masses[id])
     .flat_map(line => line.daughters)
 }
@@ -96,7 +134,7 @@ fn Model.decays_without_mass(self, id: Int) -> Bool {
 // Checks the plan's verdict on a table against the model's, and returns its name.
 fn checked_verdict(model: Model) -> Text {
   reached = model.descendants_of(0).keys() + [0]
-  _ = Plan(catalogs.parse(model.table()), 0) catch Obstacle(obstacle) {
+  _ = Plan(model.catalog(), 0) catch Obstacle(obstacle) {
     match obstacle {
       :no_channel(id) => {
         expect reached.has(id) and model.is_stuck(id)
@@ -123,8 +161,14 @@ fn checked_verdict(model: Model) -> Text {
 }
 
 test "a run is refused just when a chain from its particle can't end, and for a true reason" {
+  has_forcing = each(false, true)
   var rng = random.new(1), verdicts = Map<Text, Int>()
-  for _ in 0..5000 { verdicts.increment(checked_verdict(Model.random(edit rng))) }
+  for _ in 0..5000 {
+    var model = Model.random(edit rng)
+    if has_forcing { model.force_some(edit rng) }
+    verdicts.increment(checked_verdict(model))
+  }
+
   for verdict in ["no channel", "massless", "cycle", "accepted"] {
     expect (verdicts.get(verdict) else 0) >= 20
   }
