@@ -8,6 +8,13 @@ import ./plan { Plan }
 // A semicolon separates the table's lines, and the run starts with its first particle.
 pub fn plan_for(lines: Str) -> Plan { Plan(catalogs.parse(lines.replace(";", "\n")), 0) }
 
+// The same, with the particle of this name forced to take the channel at this position.
+pub fn forced_plan_for(lines: Str, name: Str, channel: Size) -> Plan {
+  var catalog = catalogs.parse(lines.replace(";", "\n"))
+  catalog.force(catalog.find(name) else panic("the table has no such particle"), channel)
+  Plan(catalog, 0)
+}
+
 // Checks that the values are spread evenly from 0 to 1, by Kolmogorov and Smirnov's test.
 pub fn expect_uniform(values: [F64]) {
   expect values.size >= 1000  // A much smaller sample would pass with any shape.

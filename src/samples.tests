@@ -4,7 +4,7 @@ import math { tau }
 import vectors { Vec3, Vec4, vec3 }
 import ./catalog as catalogs
 import ./event as events { Event }
-import ./helpers { expect_share, expect_uniform, plan_for }
+import ./helpers { expect_share, expect_uniform, forced_plan_for, plan_for }
 import ./plan { Plan }
 
 const mesons: [u8] = embed "../examples/mesons.txt"
@@ -41,6 +41,21 @@ test "the channels that remain keep their odds in every generation" {
   expect_odds(plan, run, "A", [0.0, 2.0, 0.0, 5.0, 3.0])
   expect_odds(plan, run, "B", [1.0, 0.0, 3.0])
   expect_odds(plan, run, "C", [4.0, 1.0, 4.0])  // A channel that's listed twice counts as two.
+}
+
+// B comes in two generations, and C in three: beside B, and below each B.
+test "a forced particle takes its channel in every generation, and the others keep their odds" {
+  table = """
+    particle A 20; particle X 9; particle B 4; particle C 1; particle g 0
+    decay A 2 B C; decay A 5 X B; decay A 3 C C; decay X 1 B B; decay X 3 C g
+    decay B 1 g g; decay B 0 C C; decay B 3 C g; decay C 4 g g; decay C 1 g g g
+    """
+  plan = forced_plan_for(table, "B", 1)
+  run = sample(plan, 10_000)
+  expect_odds(plan, run, "B", [0.0, 1.0, 0.0])
+  expect_odds(plan, run, "A", [2.0, 5.0, 3.0])
+  expect_odds(plan, run, "X", [1.0, 3.0])
+  expect_odds(plan, run, "C", [4.0, 1.0])
 }
 
 test "a rare channel is taken at its own rate" {

@@ -1,7 +1,7 @@
 // Counts the particles and decays in a run's events.
 import printf
 import unicode
-import ./channels
+import ./channels { Menu }
 import ./event { Event }
 import ./motion
 import ./plan { Plan }
@@ -66,7 +66,7 @@ pub fn Summary.report(self, plan: Plan, seed: Int) -> Text {
 
 fn Summary.channel_rows(self, plan: Plan, id: Size) -> List<List<Text>> {
   species = plan.catalog.species[id]
-  menu = plan.entries[id].menu
+  menu = Menu.unforced(plan.catalog, species)  // These odds are what normalize a forced sample.
   var expected = species.channels.map(_ => 0.0), total = 0.0
   for fraction in menu.fractions { total += fraction }
   for i, at in menu.channels { expected[at] = menu.fractions[i] / total }
@@ -76,13 +76,15 @@ fn Summary.channel_rows(self, plan: Plan, id: Size) -> List<List<Text>> {
   for at, channel in species.channels {
     is_closed = channels.released_energy(plan.catalog, species, channel) is none
     count = @decays[id][at]
-    rows.push([
+    var row: List<Text> = [
       "{species.name} -> {plan.catalog.names(channel.daughters)}",
       "{channel.rounded_fraction}",
       if is_closed { "closed" } else { percent(expected[at]) },
       if decayed == 0 { "-" } else { percent(F64(count) / F64(decayed)) },
       "{count}",
-    ])
+    ]
+    if species.forced == at { row.push("forced") }
+    rows.push(row)
   }
 
   rows

@@ -1,6 +1,6 @@
 import vectors { Vec3, vec3 }
 import ./event as events { Decay, Particle }
-import ./helpers { plan_for }
+import ./helpers { forced_plan_for, plan_for }
 import ./motion { Motion }
 
 // Returns the report's lines, with one space between columns.
@@ -87,6 +87,28 @@ test "escaped particles are counted, and left out of their channels' shares" {
   rows = rows_of(summary, plan)
   expect rows[3] == "A 1201 1.0000 decays, 1200 escaped"
   expect rows[7..9] == ["A -> g g 1 100% 100% 1", "A -> A A 1 closed 0% 0"]
+}
+
+// Returns the channels' rows after ten events, in which A is forced to take its second channel.
+fn forced_rows(decays: Str) -> List<Text> {
+  plan = forced_plan_for("particle A 5; particle b 1; particle g 0; {decays}", "A", 1)
+  var summary = Summary(plan)
+  for number in 1..=10 { summary.add(events.generate(plan, Vec3.zero(), 1, number)) }
+  rows_of(summary, plan).filter(row => row.starts_with("A ->"))
+}
+
+test "a forced channel is marked, and what's expected is still the table's odds" {
+  expect forced_rows("decay A 3 g g; decay A 1 b b; decay A 9 A b; decay A 4 b b") == [
+    "A -> g g 3 37.5% 0% 0",
+    "A -> b b 1 12.5% 100% 10 forced",
+    "A -> A b 9 closed 0% 0",
+    "A -> b b 4 50% 0% 0",
+  ]
+}
+
+test "a forced fraction of 0 is expected 0%, even if all of the others are 0 too" {
+  expect forced_rows("decay A 0 g g; decay A 0 b b")
+    == ["A -> g g 0 0% 0% 0", "A -> b b 0 0% 100% 10 forced"]
 }
 
 test "a rare channel's share isn't shown as 0" {
