@@ -10,6 +10,7 @@ import ./catalog as catalogs
 import ./detector { Detector }
 import ./event as events
 import ./exact
+import ./forcing
 import ./output
 import ./plan { Plan }
 import ./stopping { Stopped }
@@ -26,6 +27,7 @@ data Options {
   events: Count = 1,              // how many events to generate
   seed: Int = 1,                  // the same seed always gives the same events
   detector: Text?,                // a particle escapes if it would decay beyond radius R or |z| = Z
+  force: List<cli.AnyText>,       // always take this channel: "PARENT -> DAUGHTER DAUGHTER..."
   format: output.Format = :tree,  // trees to read, or a line of JSON for each event
   out: cli.File?,                 // write the events here, and the summary to standard output
 }
@@ -39,6 +41,7 @@ Options is cli.Cli {
   events as "-n --events"
   seed as "-s --seed"
   detector as "--detector R,Z"
+  force as "--force CHANNEL"
   format as "-f --format"
   out as "-o --out"
 }
@@ -77,14 +80,20 @@ fn parse_number(option: Str, text: Str) -> F64 {
   }
 }
 
-fn read_plan(table: cli.File, particle: Str, has_detector: Bool) -> Plan {
+fn read_plan(table: cli.File, particle: Str, has_detector: Bool, forces: [cli.AnyText]) -> Plan {
   text = io.read_text(table.path()) catch e { fail Failure.bad_input("{e}") }
-  catalog = catalogs.parse(text) catch e {
+  var catalog = catalogs.parse(text) catch e {
     fail Failure.bad_input("{table.text()}:{e.line_number}: {e.message}")
   }
 
   if has_detector and not catalog.has_lifetimes {
     fail Failure.bad_input("--detector needs a `lifetime` line, and {table.text()} has none")
+  }
+
+  for force in forces {
+    forcing.apply(edit catalog, force.text()) catch problem {
+      fail Failure.bad_input("--force: \"{force.text()}\" {problem.message}")
+    }
   }
 
   start = catalog.find(particle)
@@ -133,7 +142,7 @@ fn run(options: Options) {
   momentum = parse_momentum(options.momentum)
   detector = if options.detector is some(text) { parse_detector(text) } else { none }
   has_detector = detector is not none
-  plan = read_plan(options.table, options.particle, has_detector)
+  plan = read_plan(options.table, options.particle, has_detector, options.force)
   if options.out is some(out) { check_is_not_table(out, options.table) }
 
   // This is asked first, since saving the events replaces their file.

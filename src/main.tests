@@ -548,3 +548,212 @@ test "a chain that can't be finished is refused, even if it would always escape"
     expect run_table(table, "-p 1,2,3 --detector 1,1") == without
   })
 }
+
+const signal = """
+  particle A 10
+  particle K 3
+  particle R 4
+  particle a 1
+  particle b 0.5
+  decay A 0.9 R a
+  decay A 0.0998 a a b
+  decay A 2e-4 K R
+  decay K 3 b b
+  decay K 1 a b
+  decay R 0.6 K b
+  decay R 0.4 a a
+  decay R 0.1 K K
+  """
+
+test "a whole chain can be forced, and its daughters are in the table's order" with scenarios {
+  trees = """
+    event 1
+    A  m=10  E=11.180339887498949  p=(0, 0, 5)
+    ├─ K  m=3  E=4.938844628824883  p=(3.4511940969926904, 0.6643277752204253, 1.7435923203621573)
+    │  ├─ a  m=1  E=4.2049745046317275  p=(3.794509769929885, 0.35597939036279447, 1.4685996269053139)
+    │  └─ b  m=0.5  E=0.7338701241931557  p=(-0.3433156729371948, 0.30834838485763083, 0.2749926934568431)
+    └─ R  m=4  E=6.241495258674065  p=(-3.4511940969926904, -0.6643277752204253, 3.2564076796378423)
+       ├─ K  m=3  E=5.598541778019149  p=(-3.6553807733401102, -0.4843282884293027, 2.9575813684746546)
+       │  ├─ a  m=1  E=1.3145462284698446  p=(0.008596087643887973, -0.2859681927999426, 0.8038532744028891)
+       │  └─ b  m=0.5  E=4.283995549549304  p=(-3.6639768609839987, -0.19836009562936008, 2.1537280940717656)
+       └─ b  m=0.5  E=0.6429534806549162  p=(0.20418667634741938, -0.17999948679112263, 0.2988263111631879)
+
+    event 2
+    A  m=10  E=11.180339887498949  p=(0, 0, 5)
+    ├─ K  m=3  E=6.014321941805589  p=(1.7797930086393154, -2.6067050841923947, 4.14843270044583)
+    │  ├─ a  m=1  E=4.002762421911155  p=(0.7186559741870251, -2.8452672750490167, 2.5318164883270065)
+    │  └─ b  m=0.5  E=2.011559519894434  p=(1.0611370344522904, 0.2385621908566219, 1.6166162121188234)
+    └─ R  m=4  E=5.16601794569336  p=(-1.7797930086393154, 2.6067050841923947, 0.8515672995541703)
+       ├─ K  m=3  E=4.4394142886474866  p=(-1.6630697263331662, 2.4747196861581817, 1.3484660865378655)
+       │  ├─ a  m=1  E=1.8526729673858993  p=(-1.5030094347235001, 0.4022057979550626, -0.10765806660882216)
+       │  └─ b  m=0.5  E=2.5867413212615866  p=(-0.16006029160966606, 2.072513888203119, 1.4561241531466877)
+       └─ b  m=0.5  E=0.726603657045874  p=(-0.11672328230614915, 0.13198539803421305, -0.4968987869836951)
+    """
+  with_tool(() => {
+    result = run_table(
+      signal,
+      "-p 0,0,5 -n 2 -s 7 --force 'A -> R K' --force 'R -> K b' --force 'K -> a b'",
+    )
+    expect result.exit_code == 0 and result.stdout == "{trees}\n\n"
+  })
+}
+
+test "the summary marks the forced channels, and keeps the table's odds" with scenarios {
+  summary = """
+    2,000 events of A, seed 3
+
+    particle  count  per event
+    A          2000     1.0000  decays
+    K          3194     1.5970  decays
+    R          2000     1.0000  decays
+    a          4806     2.4030  stable
+    b          4388     2.1940  stable
+
+    channel     fraction  expected  observed  count
+    A -> R a         0.9       90%        0%      0
+    A -> a a b    0.0998     9.98%        0%      0
+    A -> K R      0.0002     0.02%      100%   2000  forced
+    K -> b b           3       75%        0%      0
+    K -> a b           1       25%      100%   3194  forced
+    R -> K b         0.6       60%     59.7%   1194
+    R -> a a         0.4       40%     40.3%    806
+    R -> K K         0.1    closed        0%      0
+
+    worst four-momentum imbalance: 4.5e-16 of the parent's energy
+    """
+  with_tool(() => {
+    expect run_table(
+      signal,
+      "-p 1,-2,3 -n 2000 -s 3 --force 'K -> a b' --force 'A -> K R' -o /dev/null",
+    ) == CommandResult { stdout: "{summary}\n" }
+  })
+}
+
+test "a channel with a fraction of 0 can be forced" with scenarios {
+  table = """
+    particle A 5
+    particle a 1
+    particle b 2
+    particle X 0.25
+    decay A 3 a a
+    decay A 1 a b
+    decay A 0 b X X
+    """
+  summary = """
+    100 events of A, seed 2
+
+    particle  count  per event
+    A           100     1.0000  decays
+    b           100     1.0000  stable
+    X           200     2.0000  stable
+
+    channel     fraction  expected  observed  count
+    A -> a a           3       75%        0%      0
+    A -> a b           1       25%        0%      0
+    A -> b X X         0        0%      100%    100  forced
+
+    worst four-momentum imbalance: 1.8e-16 of the parent's energy
+    """
+  with_tool(() => {
+    expect run_table(table, "-p 0,0,0 -n 100 -s 2 --force 'A -> X b X' -o /dev/null")
+      == CommandResult { stdout: "{summary}\n" }
+  })
+}
+
+test "the first line that matches is forced, and an absent parent changes nothing" with scenarios {
+  table = """
+    particle A 10
+    particle K 3
+    particle a 1
+    particle b 0.5
+    particle Z 4
+    decay A 1 K K
+    decay K 2 a b
+    decay K 1 b a b
+    decay K 1 a b b
+    decay Z 1 a a
+    decay Z 1 b b
+    """
+  summary = """
+    500 events of A, seed 5
+
+    particle  count  per event
+    A           500     1.0000  decays
+    K          1000     2.0000  decays
+    a          1000     2.0000  stable
+    b          2000     4.0000  stable
+
+    channel     fraction  expected  observed  count
+    A -> K K           1      100%      100%    500
+    K -> a b           2       50%        0%      0
+    K -> b a b         1       25%      100%   1000  forced
+    K -> a b b         1       25%        0%      0
+
+    worst four-momentum imbalance: 4.4e-16 of the parent's energy
+    """
+  with_tool(() => {
+    expect run_table(
+      table,
+      "-p 0,0,50 -n 500 -s 5 --force 'K  ->  a b b' --force 'Z -> b b' -o /dev/null",
+    ) == CommandResult { stdout: "{summary}\n" }
+  })
+}
+
+test "a forced decay has its proper time, and avoids the dead end of another" with scenarios {
+  table = """
+    particle A 5
+    particle a 1
+    particle b 2
+    particle S 1.5
+    decay A 3 a S
+    decay A 1 a b
+    decay S 1 a a
+    lifetime A 0.455
+    """
+  line = `{"event":1,"particles":[`
+    + `{"id":0,"name":"A","parent":null,"daughters":[1,2],"mass":5,"energy":7.0710678118654755,`
+    + `"momentum":[0,0,5],`
+    + `"origin":[0,0,0,0],"lived":0.03797861563012607},`
+    + `{"id":1,"name":"a","parent":0,"daughters":[],"mass":1,"energy":1.8672601511076194,`
+    + `"momentum":[-1.2112439160746546,0.9084756885182443,0.4407046301752302],`
+    + `"origin":[0.0537098733042791,0,0,0.03797861563012607],"lived":null},`
+    + `{"id":2,"name":"b","parent":0,"daughters":[],"mass":2,"energy":5.203807660757856,`
+    + `"momentum":[1.2112439160746546,-0.9084756885182443,4.55929536982477],`
+    + `"origin":[0.0537098733042791,0,0,0.03797861563012607],"lived":null}]}`
+  with_tool(() => {
+    result = run_table(table, "-p 0,0,5 -n 1 -s 1 --force 'A -> a b' -f jsonl")
+    expect result.exit_code == 0 and result.stdout == "{line}\n"
+  })
+}
+
+test "a bad --force is refused, with its text" with scenarios {
+  with_tool(() => {
+    expect run_table(signal, "--force 'A -> a b'")
+      == refusal(2, "--force: \"A -> a b\" matches no `decay` line in the table")
+    expect run_table(signal, "--force 'K -> a b' --force 'K -> b b'")
+      == refusal(2, "--force: \"K -> b b\" is the second for its parent")
+
+    form = "PARENT -> DAUGHTER DAUGHTER..., with spaces between the words"
+    for text in ["A K R", "A->K  R", "-> K R", ""] {
+      expect run_table(signal, "--force '{text}'")
+        == refusal(2, "--force: \"{text}\" isn't of the form {form}")
+    }
+
+    // It makes no difference that the parent never appears, or that the chain can't be finished.
+    expect run_command("toy stuck --force 'V -> c c'").exit_code == 2
+  })
+}
+
+test "a forced channel that's closed is refused, if a chain could reach it" with scenarios {
+  message = "no decay channel remains for R, whose mass is 4\n"
+    + "  R -> K b: another channel is forced\n"
+    + "  R -> a a: another channel is forced\n"
+    + "  R -> K K: the daughters weigh 6"
+  with_tool(() => {
+    expect run_table(signal, "--force 'R -> K K'") == refusal(1, message)
+
+    without_r = run_table(signal, "-n 5 --force 'A -> a a b'")
+    expect without_r.exit_code == 0
+    expect run_table(signal, "-n 5 --force 'A -> a a b' --force 'R -> K K'") == without_r
+  })
+}
