@@ -57,10 +57,20 @@ pub fn Catalog.names(self, ids: [Size]) -> Text { ids.map(id => @species[id].nam
 pub fn Catalog.force(edit self, id: Size, channel: Size) {
   require id < @species.size and channel < @species[id].channels.size
 
+  // Nothing changes but this one particle's forcing.
+  claim @has_lifetimes == old @has_lifetimes and @species.size == (old @species).size
+  claim every at, before in old @species {
+    identical(@species[at], if at == id { Species { ..before, forced: channel } } else { before })
+  }
+
   @species[id].forced = channel
 }
 
 pub fn parse(text: Str) -> Catalog {
+  claim if succeeds {
+    every each in result.species { each.forced is none }
+  }
+
   var species = List<Species>(), ids = Map<Text, Size>()
 
   // The particles are read first, so that another line can name one that's declared below it.

@@ -72,7 +72,7 @@ pub fn Menu.of(catalog: Catalog, parent: Species) -> Menu {
 
 // Returns the menu that the table alone gives, whether or not the particle is forced.
 pub fn Menu.unforced(catalog: Catalog, parent: Species) -> Menu {
-  claim if parent.forced is none { result.is_for(catalog, parent) }
+  claim result.is_for(catalog, Species { ..parent, forced: none })
 
   var channels = List<Size>(), fractions = List<F64>()
   for at, channel in parent.channels {

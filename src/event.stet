@@ -58,6 +58,10 @@ pub fn generate<E>(
     every particle in result.particles { is_finished(plan.catalog, result.particles, particle) }
   }
 
+  claim if succeeds {
+    every particle in result.particles { obeys_forcing(plan.catalog, particle) }
+  }
+
   claim if succeeds { is_tree(result.particles) }
 
   // This holds because `decay` checks each one, and panics if it's off.
@@ -184,6 +188,12 @@ spec fn is_finished(catalog: Catalog, particles: [Particle], particle: Particle)
     and every i, id in species.channels[done.channel].daughters {
       particles[done.start + i].species == id
     }
+}
+
+// A forced particle decays, and by no other channel.
+spec fn obeys_forcing(catalog: Catalog, particle: Particle) -> Bool {
+  species = catalog.species.get(particle.species) else return false
+  species.forced is none or particle.decay?.channel == species.forced
 }
 
 // Every particle but the first comes from one earlier decay, and the two name each other. So no
