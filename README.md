@@ -14,6 +14,7 @@ each decay happens, and which particles escape a detector. Spin is ignored.
 | `-n`, `--events N` | how many events | 1 |
 | `-s`, `--seed N` | an integer. Give each independent sample its own | 1 |
 | `--detector R,Z` | the radius and half-length of a cylinder that particles can escape from | none |
+| `--force "PARENT -> DAUGHTER DAUGHTER..."` | a channel that every PARENT takes. Give it once for each parent | none |
 | `-f`, `--format NAME` | `tree` to read, or `jsonl` to analyze | `tree` |
 | `-o`, `--out FILE` | where the events go. `/dev/null` leaves just the summary | standard output |
 
@@ -121,12 +122,53 @@ The second sample table has lifetimes in mm. Here over a quarter of the K0S leav
     K0S -> pi0 pi0                0.307   30.731%   28.624%     233
     …
 
+## Forcing a chain
+
+`--force "PARENT -> DAUGHTER DAUGHTER..."` makes every PARENT take that channel, wherever it comes in
+the chain, even if its fraction is 0. Other particles keep their odds. It names one of the table's
+`decay` lines, with spaces between the words. The daughters may be in any order, and are written in
+the table's. If several lines match, the first is forced. A `--force` that's malformed, matches no
+line or is the second for its parent exits with 2.
+
+A seed gives the same events as it would if you deleted the parent's other `decay` lines. A channel
+whose daughters outweigh the parent can't be taken even by force, so the run exits with 1 if its chain
+could reach that parent. Forcing a particle that the chain can't reach changes nothing.
+
+This gives 10,000 events of B0 -> J/psi K0S, ending in mu+ mu- pi+ pi-.
+
+    tmp/decay examples/mesons.txt B0 -p 0,0,50 -n 10000 -o tmp/signal.txt \
+      --force "B0 -> J/psi K0S" --force "J/psi -> mu+ mu-" --force "K0S -> pi+ pi-"
+
+    10,000 events of B0, seed 1
+    …
+    channel                    fraction  expected  observed  count
+    B0 -> D*- mu+ nu_mu           0.049   72.765%        0%      0
+    B0 -> D*- pi+ pi+ pi- pi0    0.0176   26.136%        0%      0
+    B0 -> J/psi K0S             0.00045  0.66825%      100%  10000  forced
+    B0 -> psi(2S) K0S           0.00029  0.43065%        0%      0
+    J/psi -> e+ e-               0.0597   50.042%        0%      0
+    J/psi -> mu+ mu-             0.0596   49.958%      100%  10000  forced
+    K0S -> pi+ pi-                0.692   69.269%      100%  10000  forced
+    K0S -> pi0 pi0                0.307   30.731%        0%      0
+    …
+
+"fraction" and "expected" are what they'd be without forcing, while "observed" and the counts cover
+what was written. For the chain's real odds, multiply the "expected" of the forced rows:
+0.66825% × 49.958% × 69.269% = 0.23%. So this sample stands for 4.3 million unforced events.
+
+Take a row's factor once for each time that it's used in the event, so twice for two forced pi0. If
+that number varies from event to event, so does the product, which is then each event's own weight.
+
 ## What's proved, checked and tested
 
-Proved of every event that's generated, before any detector, for the table as it was read:
-- No decay has daughters that outweigh the parent, or a fraction of 0.
-- A particle's channel is the outcome of one weighted draw. Every channel that the rule above allows
-  is in that draw once, with the table's fraction, rounded to a float.
+Proved of every event that's generated, before any detector, for the table and any `--force` as they
+were read:
+- No decay has daughters that outweigh the parent, forced or not. Only a forced one can have a
+  fraction of 0.
+- A forced particle always decays by its forced channel. Forcing one particle changes nothing else in
+  the table. Finding the line that your text names is only tested.
+- Any other particle's channel is the outcome of one weighted draw. Every channel that the first rule
+  allows is in that draw once, with the table's fraction, rounded to a float.
 - Only stable particles are left. Every other one has exactly the daughters of one of its channels.
 - The event is a tree. Every particle but the first comes from one decay, and names that parent.
 - Every particle has its table mass, rounded to a float, at any speed. Its E² − p² is that mass
@@ -150,7 +192,7 @@ Proved of a run:
   for signals, which can only abandon it. That all of an event's draws come from its stream is only
   tested.
 - A particle that's refused for having no channel left really has none, and a starting particle that
-  has none is always refused.
+  has none is always refused. For a forced particle, only its forced channel counts.
 - It only succeeds if its events and its summary were both written without an error.
 - It makes no summary if the writing of its events failed. That a signal makes it fail is only tested.
 
@@ -163,6 +205,7 @@ is 1e12 times its mass, the check is too coarse to see the daughters' sideways m
 Only tested:
 - reading the table and the options, and that a number is rounded to the nearest float
 - that channels are taken at their odds, in whole events and in every generation
+- that forcing gives the same events as deleting the parent's other lines, whatever the fraction
 - that daughters favor no direction, plane or handedness in their parent's frame
 - boosts and phase space, against known spectra and angles, and the method of Raubold and Lynch
 - that proper times are exponential, with the table's means
