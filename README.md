@@ -161,40 +161,44 @@ that number varies from event to event, so does the product, which is then each 
 
 ## What's proved, checked and tested
 
-Proved of every event that's generated, before any detector, for the table and any `--force` as they
-were read:
-- No decay has daughters that outweigh the parent, forced or not. Only a forced one can have a
-  fraction of 0.
+The proofs are about events as the program holds them. Reading your table and options, and writing
+out the events and the summary, are only tested. So is that a good table gives events at all.
+
+Proved of every event that's generated, before any detector:
+- No decay has daughters that outweigh the parent, even if you force it.
 - A forced particle always decays by its forced channel. Forcing one particle changes nothing else in
-  the table. Finding the line that your text names is only tested.
-- Any other particle's channel is the outcome of one weighted draw. Every channel that the first rule
-  allows is in that draw once, with the table's fraction, rounded to a float.
-- Only stable particles are left. Every other one has exactly the daughters of one of its channels.
+  the table. That `--force` picks the line that you named is only tested.
+- A particle that isn't forced picks its channel by one random draw, weighted by the table's
+  fractions. That draw has each channel that its mass allows, apart from any with a fraction of 0.
+  That the draw is fair is only tested.
+- Every chain ends in stable particles, and each decay has exactly the daughters of its channel.
 - The event is a tree. Every particle but the first comes from one decay, and names that parent.
-- Every particle has its table mass, rounded to a float, at any speed. Its E² − p² is that mass
-  squared to within 2e-15 of E², plus 1e-50. That says nothing at energies below 1e-25.
+- Every particle's mass field is its table mass, rounded to a float, at any speed. Its E² − p² is that
+  mass squared, to within 2e-15 × E² + 1e-50. That's too loose to tell you the mass once E is some 1e7
+  times the mass, or if the mass is below 1e-25.
 - The starting particle begins at (0, 0, 0, 0). If the table has lifetimes, every daughter begins
   exactly at its parent's origin plus s × (E, px, py, pz) / mass, as floats give it, and not before
   its parent was made. The size of that rounding is only tested.
-- No proper time is drawn until every channel and momentum has been, and adding the flights changes
-  none of them. That those earlier draws ignore the lifetimes is only tested.
+- Channels and momenta are drawn first, and adding the proper times and origins changes none of them.
+  That they'd be the same with other lifetimes is only tested.
 
 Proved of what a detector sees of an event, with x² + y² and R² worked out in floats:
 - Every decay that's left is inside it. A particle that's left has escaped if, and only if, its decay
   would be outside, and then it has no daughters.
-- It's a tree from the same starting particle. Each particle has the kind, energy, momentum and origin
-  that it had, and unless it escaped, the same channel, proper time and daughters. That the list keeps
-  its order, and that this is the event that's written and counted, are only tested.
+- What's left is a tree from the same starting particle. Each particle keeps its name, energy,
+  momentum and origin, and unless it escaped, its channel, proper time and daughters. That the list
+  keeps its order, and that `--detector` is applied to every event, are only tested.
 
 Proved of a run:
-- Its events are generated in order from 1, and each starts one random stream, from your seed and its
-  own number. Generating an event uses no clock, file or other outside source, apart from a check
-  for signals, which can only abandon it. That all of an event's draws come from its stream is only
-  tested.
-- A particle that's refused for having no channel left really has none, and a starting particle that
-  has none is always refused. For a forced particle, only its forced channel counts.
-- It only succeeds if its events and its summary were both written without an error.
-- It makes no summary if the writing of its events failed. That a signal makes it fail is only tested.
+- Events are generated in order from 1, with none skipped or repeated. That you get as many as you
+  asked for is only tested.
+- Each event starts one random stream, from your seed and its own number. No clock or file affects it,
+  and a signal can only abandon it. That all of its draws come from that stream is only tested.
+- If you're told that a particle has no channel left, it really has none. A starting particle that has
+  none left is always refused. For a forced particle, only its forced channel counts.
+- A run only succeeds if writing its events and its summary gave no error. That you can then read
+  both isn't proved, and REVIEWS.md has a case in which the summary is lost.
+- There's no summary if writing the events failed.
 
 Checked at run time, on every decay: energy and each component of momentum balance to within 1e-12
 of the parent's energy in the laboratory. If they didn't, the program would stop. It's proved that
@@ -206,6 +210,7 @@ Only tested:
 - reading the table and the options, and that a number is rounded to the nearest float
 - that channels are taken at their odds, in whole events and in every generation
 - that forcing gives the same events as deleting the parent's other lines, whatever the fraction
+- the summary's figures, including the "expected" odds that normalize a forced sample
 - that daughters favor no direction, plane or handedness in their parent's frame
 - boosts and phase space, against known spectra and angles, and the method of Raubold and Lynch
 - that proper times are exponential, with the table's means
@@ -213,8 +218,8 @@ Only tested:
   seeds, and that a few chosen seeds share no event. The safe range of seeds above was worked out by
   hand.
 - that a seed repeats its events, and that known seeds give the first version's, to the last digit
-- which particles a chain can reach, and so the refusal of a dead end further down, a massless parent
-  or a chain that might never end, against a plain model. That an event gets finished isn't proved.
+- that a run is refused if its chain could reach a particle with no channel left, a massless parent or
+  a cycle, and that any other chain gets finished
 - E² − p² at the smallest energies
 - what's written for the events and the summary, where each goes, and the exit codes
 - that a particle that appeared never shows as zero per event
