@@ -757,3 +757,33 @@ test "a forced channel that's closed is refused, if a chain could reach it" with
     expect run_table(signal, "-n 5 --force 'A -> a a b' --force 'R -> K K'") == without_r
   })
 }
+
+test "another line with the forced daughters is marked" with scenarios {
+  table = """
+    particle A 5
+    particle b 1
+    particle g 0
+    decay A 0.3 b g
+    decay A 0.2 b g
+    decay A 0.5 g g
+    """
+  summary = """
+    1,000 events of A, seed 1
+
+    particle  count  per event
+    A          1000     1.0000  decays
+    b          1000     1.0000  stable
+    g          1000     1.0000  stable
+
+    channel   fraction  expected  observed  count
+    A -> b g       0.3       30%      100%   1000  forced
+    A -> b g       0.2       20%        0%      0  same daughters
+    A -> g g       0.5       50%        0%      0
+
+    worst four-momentum imbalance: 3.6e-16 of the parent's energy
+    """
+  with_tool(() => {
+    expect run_table(table, "-n 1000 -s 1 --force 'A -> b g' -o /dev/null")
+      == CommandResult { stdout: "{summary}\n" }
+  })
+}
