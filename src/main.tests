@@ -687,7 +687,7 @@ test "the first line that matches is forced, and an absent parent changes nothin
     A -> K K           1      100%      100%    500
     K -> a b           2       50%        0%      0
     K -> b a b         1       25%      100%   1000  forced
-    K -> a b b         1       25%        0%      0
+    K -> a b b         1       25%        0%      0  same daughters
 
     worst four-momentum imbalance: 4.4e-16 of the parent's energy
     """
@@ -784,6 +784,154 @@ test "another line with the forced daughters is marked" with scenarios {
     """
   with_tool(() => {
     expect run_table(table, "-n 1000 -s 1 --force 'A -> b g' -o /dev/null")
+      == CommandResult { stdout: "{summary}\n" }
+  })
+}
+
+test "the same daughters are marked in any order and at any fraction" with scenarios {
+  table = """
+    particle A 10
+    particle K 3
+    particle a 1
+    particle b 0.5
+    decay A 0 b K a
+    decay A 4 K a
+    decay A 1 a b K
+    decay A 2 K a b b
+    decay A 3 K b a
+    decay A 0 a K b
+    decay K 3 a b b
+    decay K 1 b a b
+    """
+  summary = """
+    400 events of A, seed 4
+
+    particle  count  per event
+    A           400     1.0000  decays
+    K           400     1.0000  decays
+    a           800     2.0000  stable
+    b          1200     3.0000  stable
+
+    channel       fraction  expected  observed  count
+    A -> b K a           0        0%      100%    400  forced
+    A -> K a             4       40%        0%      0
+    A -> a b K           1       10%        0%      0  same daughters
+    A -> K a b b         2       20%        0%      0
+    A -> K b a           3       30%        0%      0  same daughters
+    A -> a K b           0        0%        0%      0  same daughters
+    K -> a b b           3       75%     74.5%    298
+    K -> b a b           1       25%     25.5%    102
+
+    worst four-momentum imbalance: 3.6e-16 of the parent's energy
+    """
+  with_tool(() => {
+    expect run_table(table, "-p 0,0,20 -n 400 -s 4 --force 'A -> K a b' -o /dev/null")
+      == CommandResult { stdout: "{summary}\n" }
+  })
+}
+
+test "only a forced channel's own repeats are marked" with scenarios {
+  table = """
+    particle A 10
+    particle K 3
+    particle a 1
+    particle b 0.5
+    decay A 1 K K
+    decay A 1 a b
+    decay A 2 b a
+    decay K 5 a b
+    decay K 1 a a b
+    decay K 1 a b b
+    decay K 3 b a
+    """
+  summary = """
+    250 events of A, seed 9
+
+    particle  count  per event
+    A           250     1.0000  decays
+    K           500     2.0000  decays
+    a           500     2.0000  stable
+    b           500     2.0000  stable
+
+    channel     fraction  expected  observed  count
+    A -> K K           1       25%      100%    250  forced
+    A -> a b           1       25%        0%      0
+    A -> b a           2       50%        0%      0
+    K -> a b           5       50%      100%    500  forced
+    K -> a a b         1       10%        0%      0
+    K -> a b b         1       10%        0%      0
+    K -> b a           3       30%        0%      0  same daughters
+
+    worst four-momentum imbalance: 3.6e-16 of the parent's energy
+    """
+  with_tool(() => {
+    expect run_table(table, "-n 250 -s 9 --force 'A -> K K' --force 'K -> b a' -o /dev/null")
+      == CommandResult { stdout: "{summary}\n" }
+  })
+}
+
+test "repeats are marked even if every parent escaped" with scenarios {
+  table = """
+    particle A 10
+    particle K 3
+    particle a 1
+    particle b 0.5
+    decay A 1 K a
+    decay A 3 a K
+    decay K 1 a b
+    decay K 1 a b
+    decay K 2 b b
+    lifetime K 1000
+    """
+  summary = """
+    100 events of A, seed 2
+
+    particle  count  per event
+    A           100     1.0000  decays
+    K           100     1.0000  decays, 100 escaped
+    a           100     1.0000  stable
+
+    channel   fraction  expected  observed  count
+    A -> K a         1       25%      100%    100  forced
+    A -> a K         3       75%        0%      0  same daughters
+    K -> a b         1       25%         -      0  forced
+    K -> a b         1       25%         -      0  same daughters
+    K -> b b         2       50%         -      0
+
+    worst four-momentum imbalance: 4.2e-16 of the parent's energy
+    """
+  with_tool(() => {
+    expect run_table(table, "-p 0,0,50 -n 100 -s 2 --detector 1e-20,1e-20 --force 'A -> a K' --force 'K -> a b' -o /dev/null")
+      == CommandResult { stdout: "{summary}\n" }
+  })
+}
+
+test "nothing is marked without --force, and a table needs no final line break" with scenarios {
+  table = """
+    particle A 5
+    particle b 1
+    particle g 0
+    decay A 0.3 b g
+    decay A 0.2 g b
+    decay A 0.5 g g
+    """
+  summary = """
+    1,000 events of A, seed 6
+
+    particle  count  per event
+    A          1000     1.0000  decays
+    b           523     0.5230  stable
+    g          1477     1.4770  stable
+
+    channel   fraction  expected  observed  count
+    A -> b g       0.3       30%     31.5%    315
+    A -> g b       0.2       20%     20.8%    208
+    A -> g g       0.5       50%     47.7%    477
+
+    worst four-momentum imbalance: 3.6e-16 of the parent's energy
+    """
+  with_tool(() => {
+    expect run_table(table, "-n 1000 -s 6 -o /dev/null")
       == CommandResult { stdout: "{summary}\n" }
   })
 }

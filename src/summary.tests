@@ -102,8 +102,58 @@ test "a forced channel is marked, and what's expected is still the table's odds"
     "A -> g g 3 37.5% 0% 0",
     "A -> b b 1 12.5% 100% 10 forced",
     "A -> A b 9 closed 0% 0",
-    "A -> b b 4 50% 0% 0",
+    "A -> b b 4 50% 0% 0 same daughters",
   ]
+}
+
+// With so few daughters to choose from, lines often repeat each other. Three of c are too heavy.
+type Daughter = a | b | c
+type Line { fraction: u8, first: Daughter, second: Daughter, third: Daughter? }
+
+fn Line.names(self) -> List<Text> {
+  var names: List<Text> = [@first.name, @second.name]
+  if @third is some(third) { names.push(third.name) }
+  names
+}
+
+// Returns the same number for two lists if, and only if, they have as many of each daughter.
+fn tally_of(names: [Text]) -> Int {
+  names.sum(name => if name == "a" { 1 } else if name == "b" { 10 } else { 100 })
+}
+
+test "the marked rows add up to the unforced odds of the forced daughters" (
+  before: [Line; 8],
+  chosen: Line,
+  after: [Line; 8],
+) {
+  wanted = tally_of(chosen.names())
+  if wanted == 300 { return }  // A closed channel can't be forced.
+
+  var lines: List<Line> = copy before[..]
+  lines.push(chosen)
+  lines.extend(after)
+  var table = "particle A 5; particle a 0; particle b 1; particle c 2", matching = 0.0, open = 0.0
+  for line in lines {
+    table.add("; decay A {line.fraction} {line.names().join(" ")}")
+    if tally_of(line.names()) == wanted { matching += F64(line.fraction) }
+    if tally_of(line.names()) != 300 { open += F64(line.fraction) }
+  }
+
+  plan = forced_plan_for(table, "A", before.size)
+  var summary = Summary(plan), marked_percent = 0.0
+  summary.add(events.generate(plan, Vec3.zero(), 1, 1))
+  rows = rows_of(summary, plan).filter(row => row.starts_with("A ->"))
+  for at, line in lines {
+    is_marked = rows[at].ends_with(if at == before.size { " forced" } else { " same daughters" })
+    expect is_marked == (tally_of(line.names()) == wanted)
+    if not is_marked { continue }
+
+    expected = rows[at].words().list()[3 + line.names().size]
+    marked_percent += expected.trim_suffix("%").to_float() else panic("it's a percentage")
+  }
+
+  // Each figure has five significant digits.
+  expect (marked_percent / 100.0 * open).is_near(matching, 5e-5 * matching)
 }
 
 test "a forced fraction of 0 is expected 0%, even if all of the others are 0 too" {
