@@ -31,6 +31,7 @@ None.
 16. Wherever deleting a parent's other decay lines gives events, `--force` gives the same ones for the
     same seed, to the last digit. The forced line's fraction makes no difference to them.
 17. Forcing changes no "fraction" or "expected" in the summary.
+18. A forced row and its "same daughters" rows add up to the unforced odds of that final state.
 
 ## Other rules
 - A run is refused before any event if its chain could reach a particle with no channel left, however
@@ -49,6 +50,7 @@ None.
 - So does a bad `--force`, even for a parent that never appears. Giving the same one twice is bad.
 - Names are case-sensitive. An antiparticle needs its own lines.
 - A particle that's declared twice is an error. A channel that's listed twice counts as two.
+- "same daughters" goes by a line's own daughters, and not by what they decay to.
 - The summary lists only the particles that appeared, with all of their channels.
 - `--out` replaces its file all at once, and may not name the table.
 - A stop may take as long as the disk needs to free the hidden file.

@@ -156,6 +156,14 @@ This gives 10,000 events of B0 -> J/psi K0S, ending in mu+ mu- pi+ pi-.
 what was written. For the chain's real odds, multiply the "expected" of the forced rows:
 0.66825% × 49.958% × 69.269% = 0.23%. So this sample stands for 4.3 million unforced events.
 
+If the parent has other lines with the forced daughters, in any order, their rows end with
+`same daughters`. Add those rows' "expected" to the forced row's before multiplying. Here the odds of
+`A -> b g` are 30% + 20% = 50%.
+
+    A -> b g       0.3       30%      100%   1000  forced
+    A -> g b       0.2       20%        0%      0  same daughters
+    A -> g g       0.5       50%        0%      0
+
 Take a row's factor once for each time that it's used in the event, so twice for two forced pi0. If
 that number varies from event to event, so does the product, which is then each event's own weight.
 
@@ -210,7 +218,8 @@ Only tested:
 - reading the table and the options, and that a number is rounded to the nearest float
 - that channels are taken at their odds, in whole events and in every generation
 - that forcing gives the same events as deleting the parent's other lines, whatever the fraction
-- the summary's figures, including the "expected" odds that normalize a forced sample
+- the summary's figures, including the "expected" odds that normalize a forced sample, and which
+  rows are marked `same daughters`
 - that daughters favor no direction, plane or handedness in their parent's frame
 - boosts and phase space, against known spectra and angles, and the method of Raubold and Lynch
 - that proper times are exponential, with the table's means

@@ -47,6 +47,9 @@ pub data BadLine { line_number: Int, message: Text }
 
 type Mistake { message: Text }
 
+// Two channels that list the same daughters, in any order, have equal final states.
+pub fn Channel.final_state(self) -> List<Size> { @daughters.sorted() }
+
 pub fn Species.is_stable(self) -> Bool { @channels.is_empty() }
 
 pub fn Catalog.find(self, name: Str) -> Size? { @species.find_where(each => each.name == name) }

@@ -13,7 +13,7 @@ pub fn apply(edit catalog: Catalog, text: Str) {
   [parent, "->", _, _, ..] = words else fail Problem.malformed
   id = catalog.find(parent) else fail Problem.no_match
   wanted = words[2..].map(name => catalog.find(name) else fail Problem.no_match).sorted()
-  channel = catalog.species[id].channels.find_where(each => each.daughters.sorted() == wanted)
+  channel = catalog.species[id].channels.find_where(each => each.final_state() == wanted)
     else fail Problem.no_match
 
   if catalog.species[id].forced is not none { fail Problem.repeated }

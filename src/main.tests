@@ -901,8 +901,10 @@ test "repeats are marked even if every parent escaped" with scenarios {
     worst four-momentum imbalance: 4.2e-16 of the parent's energy
     """
   with_tool(() => {
-    expect run_table(table, "-p 0,0,50 -n 100 -s 2 --detector 1e-20,1e-20 --force 'A -> a K' --force 'K -> a b' -o /dev/null")
-      == CommandResult { stdout: "{summary}\n" }
+    expect run_table(
+      table,
+      "-p 0,0,50 -n 100 -s 2 --detector 1e-20,1e-20 --force 'A -> a K' --force 'K -> a b' -o /dev/null",
+    ) == CommandResult { stdout: "{summary}\n" }
   })
 }
 
@@ -931,7 +933,6 @@ test "nothing is marked without --force, and a table needs no final line break" 
     worst four-momentum imbalance: 3.6e-16 of the parent's energy
     """
   with_tool(() => {
-    expect run_table(table, "-n 1000 -s 6 -o /dev/null")
-      == CommandResult { stdout: "{summary}\n" }
+    expect run_table(table, "-n 1000 -s 6 -o /dev/null") == CommandResult { stdout: "{summary}\n" }
   })
 }

@@ -72,6 +72,7 @@ fn Summary.channel_rows(self, plan: Plan, id: Size) -> List<List<Text>> {
   for i, at in menu.channels { expected[at] = menu.fractions[i] / total }
 
   decayed = @decays[id].sum()
+  forced_state = species.forced.map(at => species.channels[at].final_state())
   var rows = List<List<Text>>()
   for at, channel in species.channels {
     is_closed = channels.released_energy(plan.catalog, species, channel) is none
@@ -83,7 +84,12 @@ fn Summary.channel_rows(self, plan: Plan, id: Size) -> List<List<Text>> {
       if decayed == 0 { "-" } else { percent(F64(count) / F64(decayed)) },
       "{count}",
     ]
-    if species.forced == at { row.push("forced") }
+    if species.forced == at {
+      row.push("forced")
+    } else if forced_state is some(state) and channel.final_state() == state {
+      row.push("same daughters")
+    }
+
     rows.push(row)
   }
 
