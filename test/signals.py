@@ -1,6 +1,7 @@
 #!/usr/bin/env python3
 """Stops the built program with signals, and checks how it ends and what it leaves."""
 import os
+import resource
 import select
 import signal
 import subprocess
@@ -18,6 +19,8 @@ OLD = b"the events of an earlier run\n"
 Path("crowd").write_text("particle A 5000\nparticle a 1\ndecay A 1" + " a" * 2000)
 SLOW = ["crowd", "A", "-n", "100"]
 STABLE = ["crowd", "a", "-n", "100000000"]
+
+resource.setrlimit(resource.RLIMIT_CORE, (0, 0))  # SIGXCPU would dump core.
 
 
 @contextmanager
@@ -89,6 +92,17 @@ def check_stopped_save(sent, arguments, files):
         expect_quiet_stop(run, sent)
         assert run.stdout.read() == b"", sent.name
     assert files_in(folder) == files, f"{sent.name} left {os.listdir(folder)}"
+
+
+# This is the limit that `ulimit -St 1` sets.
+def check_cpu_limit():
+    folder = new_folder({"ev": OLD})
+    with running(SLOW + ["-o", folder / "ev"]) as run:
+        _, hard = resource.getrlimit(resource.RLIMIT_CPU)
+        resource.prlimit(run.pid, resource.RLIMIT_CPU, (1, hard))
+        assert run.communicate(timeout=60) == (b"", b"")
+    assert run.returncode == -signal.SIGXCPU, run.returncode
+    assert files_in(folder) == {"ev": OLD}, f"a CPU limit left {os.listdir(folder)}"
 
 
 def check_save_through_link(sent, files):
@@ -177,6 +191,8 @@ def check_reader_leaves(options):
         run.stdout.close()
         assert run.wait(timeout=20) == -signal.SIGPIPE and run.stderr.read() == b"", run.returncode
 
+
+check_cpu_limit()
 
 for options in [[], ["-o", "/dev/stdout"]]:
     check_reader_leaves(options)
