@@ -10,7 +10,8 @@ import time
 from contextlib import contextmanager
 from pathlib import Path
 
-SIGNALS = [signal.SIGINT, signal.SIGTERM, signal.SIGHUP]
+BATCH_SIGNALS = [signal.SIGXCPU, signal.SIGUSR1, signal.SIGUSR2]
+SIGNALS = [signal.SIGINT, signal.SIGTERM, signal.SIGHUP, *BATCH_SIGNALS]
 SAMPLE = [Path(__file__).parent / "../examples/mesons.txt", "B0", "-p", "0,0,50", "-f", "jsonl"]
 ENDLESS = SAMPLE + ["-n", "100000000"]
 OLD = b"the events of an earlier run\n"
@@ -24,10 +25,10 @@ resource.setrlimit(resource.RLIMIT_CORE, (0, 0))  # SIGXCPU would dump core.
 
 
 @contextmanager
-def running(arguments, ignored=None, stdout=subprocess.PIPE):
+def running(arguments, ignored=(), stdout=subprocess.PIPE):
     def set_signals():
         for each in SIGNALS:
-            signal.signal(each, signal.SIG_IGN if each == ignored else signal.SIG_DFL)
+            signal.signal(each, signal.SIG_IGN if each in ignored else signal.SIG_DFL)
 
     command = [os.environ["PROGRAM"], *arguments]
     streams = dict(stdout=stdout, stderr=subprocess.PIPE)
@@ -156,16 +157,28 @@ def check_ignored_signal(sent):
     arguments = SAMPLE + ["-n", "5000"]
     whole, summary, _ = undisturbed(arguments)
     folder = new_folder({"ev": OLD})
-    with running(arguments + ["-o", folder / "ev"], ignored=sent) as run:
+    with running(arguments + ["-o", folder / "ev"], ignored=[sent]) as run:
         send_until_exit(run, sent)
         assert run.returncode == 0 and run.stdout.read() == summary, sent.name
     assert files_in(folder) == whole, sent.name
 
     for other in set(SIGNALS) - {sent}:
-        with running(ENDLESS + ["-o", folder / "ev"], ignored=sent) as run:
+        with running(ENDLESS + ["-o", folder / "ev"], ignored=[sent]) as run:
             wait_for_hidden_file(folder)
             expect_quiet_stop(run, other)
         assert files_in(folder) == whole, other.name
+
+
+# The run is sent all that it ignores first, so it would end by one of those if it heeded any.
+def check_only_heeded_signal(sent):
+    folder, ignored = new_folder({}), set(SIGNALS) - {sent}
+    with running(SLOW + ["-o", folder / "ev"], ignored=ignored) as run:
+        wait_for_hidden_file(folder)
+        for each in ignored:
+            run.send_signal(each)
+        time.sleep(0.1)
+        expect_quiet_stop(run, sent)
+    assert files_in(folder) == {}, f"{sent.name} left {os.listdir(folder)}"
 
 
 def check_unread_stdout(sent, options):
@@ -210,3 +223,4 @@ for sent in SIGNALS:
     check_repeated_signal(sent)
     check_any_moment(sent)
     check_ignored_signal(sent)
+    check_only_heeded_signal(sent)
