@@ -17,8 +17,9 @@ None.
 8. Every channel, direction and proper time is independent of the others, in its event and in my run.
    Different seeds give me separate samples, within the range that README.md gives.
 9. If the command succeeds, my events and my summary were both written, each to its own stream.
-10. If I stop a run by Ctrl-C, SIGTERM or SIGHUP, my output file is as it was or complete, and
-    nothing else is left beside it.
+10. If I stop a run by Ctrl-C, SIGTERM, SIGHUP, SIGXCPU, SIGUSR1 or SIGUSR2, my output file is as it
+    was or complete, and nothing else is left beside it. One that it was started to ignore stays
+    ignored.
 11. A particle that appeared never shows as zero per event.
 12. Daughters begin exactly where their parent decayed, on its line of flight, and never before it
     was made.

@@ -30,17 +30,22 @@ are further apart nearly always do too, but a rare pair gives the same events un
 
 ## Stopping a run
 
-Ctrl-C, SIGTERM or SIGHUP ends a run by that same signal, with no summary if it's unfinished. The
-`--out` file is as it was, or whole if it had just been completed, and nothing is left beside it. A
-signal that the run was started to ignore, as `nohup` does with SIGHUP, stays ignored.
+Ctrl-C, SIGTERM, SIGHUP, SIGXCPU, SIGUSR1 or SIGUSR2 ends a run by that same signal, with no summary if
+it's unfinished. The `--out` file is as it was, or whole if it had just been completed, and nothing is
+left beside it. A signal that the run was started to ignore, as `nohup` does with SIGHUP, stays
+ignored. Only Linux's /proc says whether SIGUSR1 and SIGUSR2 are ignored, so on a system without it,
+those two leave the hidden file that's described below.
+
+A file that the shell opened, as with `> ev.txt` or `-o /dev/fd/3`, is a stream, and a stop may leave
+it unfinished.
 
 With the sample table, a run stops within a second, unless the disk needs longer to free the events
 so far. That takes as long as `rm` would, which was 0.2 s for 500 MB and 2.4 s for 7.5 GB.
 
 SIGKILL (`kill -9`) can't be caught. It doesn't harm the `--out` file, but it leaves the events so far
 beside it, in a hidden `.NAME.….saving~` that grows by 100 MB or more for each second of the run. So
-can any other fatal signal, a crash or a power cut. Remove that file yourself, or run again with the
-same `--out`.
+can any other fatal signal, such as Ctrl-\\, a crash or a power cut. Remove that file yourself, or run
+again with the same `--out`.
 
 ## The table
 

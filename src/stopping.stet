@@ -1,4 +1,5 @@
-// Lets work clean up after itself when Ctrl-C, SIGTERM or SIGHUP stops it.
+// Lets work clean up after itself when Ctrl-C, a closed terminal or a batch system stops it.
+import io
 import sockets { SignalQueue }
 import unix { SignalKind }
 
@@ -31,11 +32,31 @@ fn stop_if_signaled(queue: SignalQueue) {
   if queue.next(wait: 0s) is some(signal) { fail Stopped { signal } }
 }
 
-// Leaves out any signal that the program was started to ignore, as by nohup or a script's `&`. A
-// queue would catch an ignored Ctrl-C, so this asks `Signals.catch`, which doesn't.
-fn heeded_signals() -> List<SignalKind> {
-  all: List<SignalKind> = [:int, :term, :hup]
+// Leaves out any signal that the program was started to ignore, as by nohup or a script's `&`,
+// since a queue would catch it anyway.
+fn heeded_signals() -> List<SignalKind> { heeded_stop_signals() + heeded_user_signals() }
+
+// `Signals.catch` leaves out those that are ignored, on any system.
+fn heeded_stop_signals() -> List<SignalKind> {
+  all: List<SignalKind> = [:int, :term, :hup, :xcpu]
   :held(level, heeded) = Signals.catch(all, mutes: false, ms: Int.max_value()) else return all
   if Signals.release(level, failed: false) is some(signal) { fail Stopped { signal } }
   heeded
+}
+
+// `Signals.catch` doesn't take these two. If the system can't say whether they're ignored, they're
+// left alone, since a hidden file does less harm than a run that stops when it shouldn't.
+fn heeded_user_signals() -> List<SignalKind> {
+  status = io.read("/proc/self/status") catch _ { return [] }
+  all: List<SignalKind> = [:usr1, :usr2]
+  all.filter(signal => is_ignored(signal, status.utf8_lossy()) == false)
+}
+
+// Linux gives the ignored signals as a mask in hexadecimal, whose lowest bit is for signal 1.
+fn is_ignored(signal: SignalKind, status: Str) -> Bool? {
+  line = try status.lines().first_where(each => each.starts_with("SigIgn:"))
+  digits = line.trim_prefix("SigIgn:").trim()  // The whole mask may not fit in an Int.
+  bit = signal.number - 1
+  digit = try (try digits.get(digits.size - 1 - bit / 4)).to_digit(16)
+  (digit >> (bit % 4)) & 1 == 1
 }
