@@ -48,3 +48,15 @@ for into in [into_pipe, into_file, into_socket]:
 
 # Saving the events replaces this file, so a summary that was printed to it would be lost.
 assert into_file(["-o", "printed"]) == (EVENTS, SUMMARY)
+
+
+def shell(line):
+    return subprocess.run(["sh", "-c", f'"$@" {line}', "sh", *COMMAND]).returncode
+
+
+# Here standard error is replaced too, so the summary has nowhere to go.
+REFUSAL = b"decay: --out would replace the file that the summary is going to\n"
+for redirection in ["> run.txt 2>&1", ">> run.txt 2>&1", "> run.txt 2> run.txt"]:
+    Path("run.txt").write_bytes(b"")
+    assert shell(f"-o run.txt {redirection}") == 2, redirection
+    assert Path("run.txt").read_bytes() == REFUSAL, redirection
