@@ -1,7 +1,10 @@
 # Notes
 
 ## Open questions
-None.
+- Should `> run.txt 2> run.txt` be refused when the events go to standard output too, with no `--out`
+  or with `-o /dev/stdout`? The shell then has the summary overwrite the first events, and the run
+  exits with 0. Rule 9 speaks against that, but a run whose summary arrives is to stay as it is. So
+  it counts as throwing those events away, and README.md warns of it.
 
 ## Rules that must always hold
 1. Energy and momentum balance at every decay, within rounding error.
@@ -16,7 +19,8 @@ None.
 7. Daughters favor no direction in the parent's frame, and fill their phase space evenly.
 8. Every channel, direction and proper time is independent of the others, in its event and in my run.
    Different seeds give me separate samples, within the range that README.md gives.
-9. If the command succeeds, my events and my summary were both written, each to its own stream.
+9. If the command succeeds, my events and my summary were both written, each to its own stream, and
+   I can read both, unless I threw them away.
 10. If I stop a run by Ctrl-C, SIGTERM, SIGHUP, SIGXCPU, SIGUSR1 or SIGUSR2, my output file is as it
     was or complete, and nothing else is left beside it. One that it was started to ignore stays
     ignored.
@@ -54,4 +58,6 @@ None.
 - "same daughters" goes by a line's own daughters, and not by what they decay to.
 - The summary lists only the particles that appeared, with all of their channels.
 - `--out` replaces its file all at once, and may not name the table.
+- `--out` replaces only that one name of its file, so the summary may go to another hard link of it.
+- An `--out` that's a symbolic link to the file that has standard output or error is a stream.
 - A stop may take as long as the disk needs to free the hidden file.

@@ -22,6 +22,11 @@ The summary goes to standard error, or to standard output if `--out` sends the e
 exit code is 1 if a chain couldn't be finished, as when no channel remains, 2 for a bad table or
 option, and 3 if the output couldn't be written.
 
+If saving the events would replace the file that the summary is going to, as in
+`-o run.txt > run.txt 2>&1`, the run exits with 2 before any event, and the message is in that file.
+To have both in one file, leave out `-o` and write `> run.txt 2>&1`. Don't write
+`> run.txt 2> run.txt`, which has the shell put the summary over the first events.
+
 A particle's "per event" figure has four decimals from 0.01 up, five from 0.001 up, and so on, going
 by the figure before it's rounded. So 20 in a million events reads `0.0000200`.
 
@@ -210,7 +215,7 @@ Proved of a run:
 - If you're told that a particle has no channel left, it really has none. A starting particle that has
   none left is always refused. For a forced particle, only its forced channel counts.
 - A run only succeeds if writing its events and its summary gave no error. That you can then read
-  both isn't proved, and REVIEWS.md has a case in which the summary is lost.
+  both is only tested.
 - There's no summary if writing the events failed.
 
 Checked at run time, on every decay: energy and each component of momentum balance to within 1e-12

@@ -3,6 +3,7 @@
 // Reads the table, checks that the particle's chains can all end, and writes the events and their
 // summary.
 import cli
+import file_details
 import io
 import unix
 import vectors { Vec3, vec3 }
@@ -111,6 +112,29 @@ fn is_stdout(out: cli.File) -> Bool {
   io.is_same_file(out.path(), "/dev/stdout") catch e { fail Failure.write_failed("{e}") }
 }
 
+// Returns the file that saving the events will replace or create, or none if they go to a stream.
+fn saved_file(out: cli.File) -> Path? {
+  // A link that can't be followed is one to a stream, or else the save will report it.
+  file = file_details.resolve_link(out.path()) catch _ { return none }
+  found = file_details.metadata(file, follow: false) catch _ { return none }
+  if found is some(metadata) and metadata.kind != :file { none } else { file }
+}
+
+// A save replaces only one name of a file, so it spares a stream that has another hard link open.
+fn would_replace_stderr(file: Path) -> Bool {
+  replaced = file_details.metadata(file, follow: false) else return false
+  stderr = file_details.metadata("/dev/stderr", follow: true) else return false
+  replaced.is_same_file(stderr)
+    and (replaced.links == 1 or Disk.real_path(file) == Disk.real_path("/dev/stderr"))
+}
+
+fn check_spares_stderr(file: Path) {
+  is_replaced = would_replace_stderr(file) catch e { fail Failure.write_failed("{e}") }
+  if is_replaced {
+    fail Failure.bad_input("--out would replace the file that the summary is going to")
+  }
+}
+
 fn is_file_or_absent(out: cli.File) -> Bool {
   stat = io.stat(out.path()) else return true
   stat.kind == :file
@@ -145,8 +169,10 @@ fn run(options: Options) {
   plan = read_plan(options.table, options.particle, has_detector, options.force)
   if options.out is some(out) { check_is_not_table(out, options.table) }
 
-  // This is asked first, since saving the events replaces their file.
+  // These are asked first, since saving the events replaces their file.
   is_stdout_free = options.out is some(out) and not is_stdout(out)
+  saved = if options.out is some(out) { saved_file(out) } else { none }
+  if not is_stdout_free and saved is some(file) { check_spares_stderr(file) }
 
   var summary = Summary(plan), buffer = ""
   with_clean_stop(options.out, checkpoint => {
