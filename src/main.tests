@@ -936,3 +936,35 @@ test "nothing is marked without --force, and a table needs no final line break" 
     expect run_table(table, "-n 1000 -s 6 -o /dev/null") == CommandResult { stdout: "{summary}\n" }
   })
 }
+
+test "a table whose name is like a hidden file's is left alone" with scenarios {
+  table = """
+    particle A 5
+    particle b 1
+    particle g 0
+    decay A 0.3 b g
+    decay A 0.2 b g
+    decay A 0.5 g g
+    """
+  summary = """
+    10 events of A, seed 3
+
+    particle  count  per event
+    A            10     1.0000  decays
+    g            20     2.0000  stable
+
+    channel   fraction  expected  observed  count
+    A -> b g       0.3       30%        0%      0
+    A -> b g       0.2       20%        0%      0
+    A -> g g       0.5       50%      100%     10  forced
+
+    worst four-momentum imbalance: 1.8e-16 of the parent's energy
+    """
+  with_tool(() => {
+    write_file(".ev.txt.mine-2.saving", table)
+    expect run_command("toy V -n 10 -s 3 -o ev.txt").exit_code == 0
+    expect run_command(".ev.txt.mine-2.saving A -n 10 -s 3 --force 'A -> g g' -o ev.txt")
+      == CommandResult { stdout: "{summary}\n" }
+    expect read_file(".ev.txt.mine-2.saving") == table
+  })
+}
