@@ -37,6 +37,9 @@
     same seed, to the last digit. The forced line's fraction makes no difference to them.
 17. Forcing changes no "fraction" or "expected" in the summary.
 18. A forced row and its "same daughters" rows add up to the unforced odds of that final state.
+19. Cleaning up never harms another run, or a file of mine.
+20. A run that completes `--out FILE` leaves no hidden file of a run for that FILE that was killed
+    before it began, unless it can't remove it. That doesn't fail the run.
 
 ## Other rules
 - A run is refused before any event if its chain could reach a particle with no channel left, however
@@ -61,3 +64,5 @@
 - `--out` replaces only that one name of its file, so the summary may go to another hard link of it.
 - An `--out` that's a symbolic link to the file that has standard output or error is a stream.
 - A stop may take as long as the disk needs to free the hidden file.
+- A run removes killed runs' hidden files before its first event, so they go even if it's then stopped.
+- A hidden file is known by its exact name, so a file of mine that I give that name is taken for one.

@@ -52,6 +52,11 @@ beside it, in a hidden `.NAME.….saving~` that grows by 100 MB or more for each
 can any other fatal signal, such as Ctrl-\\, a crash or a power cut. Remove that file yourself, or run
 again with the same `--out`.
 
+A run that completes `--out FILE` removes the hidden files of all the runs for that FILE that were
+killed before it began. It leaves those of runs that are still going, those for other names, and your
+own files. It passes over any that it can't remove, and so over all of them if it can't list the folder
+or the disk has no locks.
+
 ## The table
 
     # particle NAME MASS
@@ -243,6 +248,7 @@ Only tested:
 - what's written for the events and the summary, where each goes, and the exit codes
 - that a particle that appeared never shows as zero per event
 - how a signal ends a run, and what that leaves, on the built program
+- which hidden files a run removes, on the built program
 
 The statistical tests have fixed seeds, and mostly 4,000 to 10,000 events. They'd notice a bias of a
 few percent, and could miss a smaller one.

@@ -2,5 +2,7 @@ stet 55 sha384:26ddffcae810c9e652173bd82c143449b901fbec22662ef3d37be99e9c436ea6b
 
 // All that this program may access. If its code needs more, stet check says what to add.
 limits src/main.stet
-  may read $1, /dev/stdout, /dev/stderr, /proc/self/status
+  // It reads $1 and /proc/self/status, and looks at /dev/stdout and /dev/stderr. It also lists the
+  // folder of $--out, which no narrower line can name.
+  may read anything
   may edit $--out

@@ -12,6 +12,7 @@ import ./detector { Detector }
 import ./event as events
 import ./exact
 import ./forcing
+import ./hidden_files
 import ./output
 import ./plan { Plan }
 import ./stopping { Stopped }
@@ -174,6 +175,10 @@ fn run(options: Options) {
   saved = if options.out is some(out) { saved_file(out) } else { none }
   if not is_stdout_free and saved is some(file) { check_spares_stderr(file) }
 
+  // What killed runs have left goes before the events are saved, since those may need its room.
+  hidden = if saved is some(file) { hidden_files.find(file) } else { none }
+  if hidden is some(files) { files.remove_abandoned() }
+
   var summary = Summary(plan), buffer = ""
   with_clean_stop(options.out, checkpoint => {
     io.save_or_print(options.out?.path(), add => {
@@ -190,6 +195,9 @@ fn run(options: Options) {
       Stopped(stopped) => fail Failure.stopped(stopped.signal)
     }
   }
+
+  // A run that had just been killed may have still been exiting the first time.
+  if hidden is some(files) { files.remove_abandoned() }
 
   // The summary stays out of the stream that has the events.
   counts = summary.report(plan, options.seed)
