@@ -80,7 +80,8 @@ CTAU is c times the mean proper lifetime, in any one unit of length. A particle 
 `lifetime` line, and without it decays where it's made. A stable particle's lifetime is unused.
 
 A `#` begins a comment, even inside a word. The file is UTF-8, and its lines end in LF or CR LF. Any
-other line break, such as CR alone, is refused.
+other line break, such as CR alone, is refused. The last line needs no line break, so a table that
+was cut short is accepted if what's left is valid.
 
 ## The events
 
