@@ -3,19 +3,17 @@
 // Reads the table, checks that the particle's chains can all end, and writes the events and their
 // summary.
 import cli
-import file_details
 import io
-import unix
 import vectors { Vec3, vec3 }
 import ./catalog as catalogs
+import ./destination { Destination }
 import ./detector { Detector }
 import ./event as events
 import ./exact
+import ./failure { Failure }
 import ./forcing
-import ./hidden_files
 import ./output
 import ./plan { Plan }
-import ./stopping { Stopped }
 import ./summary { Summary }
 
 // Simulates chains of particle decays. Each line of TABLE has one of these forms:
@@ -47,9 +45,6 @@ Options is cli.Cli {
   format as "-f --format"
   out as "-o --out"
 }
-
-// The ways that a run can fail. Each Text is the message for the user.
-type Failure = impossible(Text) | bad_input(Text) | write_failed(Text) | stopped(unix.SignalKind)
 
 fn parse_momentum(text: Str) -> Vec3<F64> {
   [x, y, z] = text.split(',').list()
@@ -104,53 +99,6 @@ fn read_plan(table: cli.File, particle: Str, has_detector: Bool, forces: [cli.An
   Plan(catalog, start) catch obstacle { fail Failure.impossible(obstacle.describe(catalog)) }
 }
 
-fn check_is_not_table(out: cli.File, table: cli.File) {
-  is_table = io.is_same_file(out.path(), table.path()) catch e { fail Failure.write_failed("{e}") }
-  if is_table { fail Failure.bad_input("--out would overwrite the table") }
-}
-
-fn is_stdout(out: cli.File) -> Bool {
-  io.is_same_file(out.path(), "/dev/stdout") catch e { fail Failure.write_failed("{e}") }
-}
-
-// Returns the file that saving the events will replace or create, or none if they go to a stream.
-fn saved_file(out: cli.File) -> Path? {
-  // A link that can't be followed is one to a stream, or else the save will report it.
-  file = file_details.resolve_link(out.path()) catch _ { return none }
-  found = file_details.metadata(file, follow: false) catch _ { return none }
-  if found is some(metadata) and metadata.kind != :file { none } else { file }
-}
-
-// A save replaces only one name of a file, so it spares a stream that has another hard link open.
-fn would_replace_stderr(file: Path) -> Bool {
-  replaced = file_details.metadata(file, follow: false) else return false
-  stderr = file_details.metadata("/dev/stderr", follow: true) else return false
-  replaced.is_same_file(stderr)
-    and (replaced.links == 1 or Disk.real_path(file) == Disk.real_path("/dev/stderr"))
-}
-
-fn check_spares_stderr(file: Path) {
-  is_replaced = would_replace_stderr(file) catch e { fail Failure.write_failed("{e}") }
-  if is_replaced {
-    fail Failure.bad_input("--out would replace the file that the summary is going to")
-  }
-}
-
-fn is_file_or_absent(out: cli.File) -> Bool {
-  stat = io.stat(out.path()) else return true
-  stat.kind == :file
-}
-
-// A file is saved by way of a hidden one, which a stopped run has to remove. Any other output
-// leaves nothing behind and may block forever on its reader, so a signal has to end that at once.
-fn with_clean_stop(out: cli.File?, write: fn(fn() fails Stopped) fails io.Error | Stopped) {
-  if out is some(file) and is_file_or_absent(file) {
-    stopping.at_checkpoints(write)
-  } else {
-    write(stopping.never_stop)
-  }
-}
-
 fn run(options: Options) {
   // The events are numbered from 1, with none skipped or repeated, and all have the user's seed.
   claim before events.generate(_, _, seed, number, _) {
@@ -164,48 +112,24 @@ fn run(options: Options) {
   // An unfinished run has no summary.
   claim before Summary.report(_, _, _) { io.save_or_print returned _ }
 
+  // Of several faults, the user is told of the first: an option, the table, the chain, or `--out`.
   momentum = parse_momentum(options.momentum)
   detector = if options.detector is some(text) { parse_detector(text) } else { none }
   has_detector = detector is not none
   plan = read_plan(options.table, options.particle, has_detector, options.force)
-  if options.out is some(out) { check_is_not_table(out, options.table) }
-
-  // These are asked first, since saving the events replaces their file.
-  is_stdout_free = options.out is some(out) and not is_stdout(out)
-  saved = if options.out is some(out) { saved_file(out) } else { none }
-  if not is_stdout_free and saved is some(file) { check_spares_stderr(file) }
-
-  // What killed runs have left goes before the events are saved, since those may need its room.
-  hidden = if saved is some(file) { hidden_files.find(file) } else { none }
-  if hidden is some(files) { files.remove_abandoned() }
+  destination = Destination(options.out, options.table)
 
   var summary = Summary(plan), buffer = ""
-  with_clean_stop(options.out, checkpoint => {
-    io.save_or_print(options.out?.path(), add => {
-      for number in 1..=options.events {
-        var event = events.generate(plan, momentum, options.seed, number, checkpoint)
-        if detector is some(cylinder) { event = cylinder.observe(event) }
-        summary.add(event)
-        output.write(options.format, plan.catalog, event, has_detector, edit buffer, add)
-      }
-    })
-  }) catch e {
-    match e {
-      io.Error(error) => fail Failure.write_failed("couldn't write the events: {error}")
-      Stopped(stopped) => fail Failure.stopped(stopped.signal)
+  destination.write_events((add, checkpoint) => {
+    for number in 1..=options.events {
+      var event = events.generate(plan, momentum, options.seed, number, checkpoint)
+      if detector is some(cylinder) { event = cylinder.observe(event) }
+      summary.add(event)
+      output.write(options.format, plan.catalog, event, has_detector, edit buffer, add)
     }
-  }
+  })
 
-  // A run that had just been killed may have still been exiting the first time.
-  if hidden is some(files) { files.remove_abandoned() }
-
-  // The summary stays out of the stream that has the events.
-  counts = summary.report(plan, options.seed)
-  if is_stdout_free {
-    io.write_stdout(counts) catch e { fail Failure.write_failed("couldn't write the summary: {e}") }
-  } else if Stderr.write(counts) is :failed(_) {
-    fail Failure.write_failed("couldn't write the summary to standard error")
-  }
+  destination.write_summary(summary.report(plan, options.seed))
 }
 
 fn report(exit_code: u8, message: Str) -> u8 {
