@@ -19,17 +19,45 @@ const toy = """
   decay V 0.2 c c c
   """
 
+// Most of the other tables add their decays to one of these sets of particles.
+const three_particles = "particle A 5\nparticle a 1\nparticle b 2"
+const five_particles = "particle A 10\nparticle K 3\nparticle R 4\nparticle a 1\nparticle b 0.5"
+const equal_daughters = "particle A 5\nparticle a 1\nparticle b 1"
+const with_photon = "particle A 5\nparticle b 1\nparticle g 0"
+
+const two_channels = "{three_particles}\ndecay A 3 a a\ndecay A 1 a b"
+const two_branches = "{five_particles}\ndecay A 1 K R\ndecay K 1 b b\ndecay R 1 a a"
+const one_percent = "{equal_daughters}\ndecay A 0.99 a a\ndecay A 0.01 a b"
+const repeated_line = "{with_photon}\ndecay A 0.3 b g\ndecay A 0.2 b g\ndecay A 0.5 g g"
+
+// A -> K R is rare enough to need forcing, and R -> K K is closed.
+const rare_chain = """
+  {five_particles}
+  decay A 0.9 R a
+  decay A 0.0998 a a b
+  decay A 2e-4 K R
+  decay K 3 b b
+  decay K 1 a b
+  decay R 0.6 K b
+  decay R 0.4 a a
+  decay R 0.1 K K
+  """
+
 const golden_table: [u8] = embed "golden/table.txt"
 const golden_events: [u8] = embed "golden/events.txt"
 
-fn with_tool(scene: fn()) {
-  files: List<(Str, [u8])> = [
-    ("toy", toy),
-    ("bad", "particle A 1\nparticle B x\n"),
-    ("golden", golden_table),
-    ("/dev/stdout", ""),  // A real machine has this, but the simulated one doesn't by itself.
-  ]
-  scenarios.run(main, autostart: false, files: files, scene)
+// Plays the scene on a machine that starts with these files.
+fn with_tool(files: [(Str, [u8])] = [], scene: fn()) {
+  // A real machine has this, but the simulated one doesn't by itself.
+  var all: List<(Str, [u8])> = [("/dev/stdout", "")]
+  all.extend(files)
+  scenarios.run(main, autostart: false, files: all, scene)
+}
+
+// Saves the table as t.txt, with `ending` after its last line, and runs the command on it.
+fn run_table(table: Str, arguments: Str, ending: Str = "\n") -> CommandResult {
+  write_file("t.txt", "{table}{ending}")
+  run_command("t.txt {arguments}")
 }
 
 fn refusal(exit_code: Int, message: Str) -> CommandResult {
@@ -47,7 +75,7 @@ test "an event is drawn as a tree, in the laboratory's frame" with scenarios {
        ├─ c  m=1  E=1.25  p=(-0.75, 0, 0)
        └─ c  m=1  E=1.25  p=(-0.75, 0, 0)
     """
-  with_tool(() => { expect run_command("toy A -p -3,0,0").stdout == "{tree}\n\n" })
+  with_tool(() => { expect run_table(toy, "A -p -3,0,0").stdout == "{tree}\n\n" })
 }
 
 test "a tree that's written in several pieces arrives whole" with scenarios {
@@ -60,8 +88,7 @@ test "a tree that's written in several pieces arrives whole" with scenarios {
   }
 
   with_tool(() => {
-    write_file("table", table)
-    expect run_command("table n0 -n 2").stdout == "event 1\n{tree}\nevent 2\n{tree}\n"
+    expect run_table(table, "n0 -n 2").stdout == "event 1\n{tree}\nevent 2\n{tree}\n"
   })
 }
 
@@ -71,28 +98,29 @@ test "an event is written as a line of JSON" with scenarios {
     + `{"id":1,"name":"c","parent":0,"daughters":[],"mass":1,"energy":3.5,"momentum":[1,2,2.5]},`
     + `{"id":2,"name":"c","parent":0,"daughters":[],"mass":1,"energy":3.5,"momentum":[1,2,2.5]}]}`
   with_tool(() => {
-    expect run_command("toy B -p 2,4,5 -f jsonl").stdout == "{line}\n"
+    expect run_table(toy, "B -p 2,4,5 -f jsonl").stdout == "{line}\n"
   })
 }
 
 test "the events can go to a file, but not over the table" with scenarios {
   with_tool(() => {
-    expect run_command("toy V -n 3 -o events").exit_code == 0
-    expect read_file("events") == run_command("toy V -n 3").stdout
-    expect run_command("toy V -o ./toy") == refusal(2, "--out would overwrite the table")
-    expect read_file("toy") == toy
-    expect run_command("toy V -o missing/events").exit_code == 3
+    expect run_table(toy, "V -n 3 -o events").exit_code == 0
+    expect read_file("events") == run_table(toy, "V -n 3").stdout
+    expect run_table(toy, "V -o ./t.txt") == refusal(2, "--out would overwrite the table")
+    expect read_file("t.txt") == "{toy}\n"
+    expect run_table(toy, "V -o missing/events").exit_code == 3
   })
 }
 
 test "the summary stays out of the events when --out is standard output" with scenarios {
   with_tool(() => {
-    expect run_command("toy V -n 3 -f jsonl -o /dev/stdout") == run_command("toy V -n 3 -f jsonl")
+    expect run_table(toy, "V -n 3 -f jsonl -o /dev/stdout") == run_table(toy, "V -n 3 -f jsonl")
   })
 }
 
 test "whatever fails, a file has all of the events or is as it was" with scenarios {
-  with_tool(() => check_all_or_nothing("toy V -n 3 -o bad"))
+  files: List<(Str, [u8])> = [("t.txt", toy), ("events", "an earlier run's events\n")]
+  with_tool(files, () => check_all_or_nothing("t.txt V -n 3 -o events"))
 }
 
 test "the summary counts the particles and the decays" with scenarios {
@@ -112,16 +140,10 @@ test "the summary counts the particles and the decays" with scenarios {
     worst four-momentum imbalance: 0 of the parent's energy
     """
   with_tool(() => {
-    expect run_command("toy A -n 10").stderr == "{summary}\n"
-    expect run_command("toy A -n 10 -o events") == CommandResult { stdout: "{summary}\n" }
-    expect run_command("toy A -n 0") == CommandResult { stderr: "0 events of A, seed 1\n" }
+    expect run_table(toy, "A -n 10").stderr == "{summary}\n"
+    expect run_table(toy, "A -n 10 -o events") == CommandResult { stdout: "{summary}\n" }
+    expect run_table(toy, "A -n 0") == CommandResult { stderr: "0 events of A, seed 1\n" }
   })
-}
-
-// Returns the result of a run that writes only the summary of these decays of A.
-fn summarize(decays: Str, options: Str) -> CommandResult {
-  write_file("rare", "particle A 5\nparticle a 1\nparticle b 1\n{decays}\n")
-  run_command("rare A {options} -o /dev/null")
 }
 
 test "a rare particle's rate isn't shown as zero" with scenarios {
@@ -141,8 +163,10 @@ test "a rare particle's rate isn't shown as zero" with scenarios {
     worst four-momentum imbalance: 3.6e-16 of the parent's energy
     """
   with_tool(() => {
-    expect summarize("decay A 1 a a\ndecay A 1e-5 b b", "-n 1000000 -s 1")
-      == CommandResult { stdout: "{summary}\n" }
+    expect run_table(
+      "{equal_daughters}\ndecay A 1 a a\ndecay A 1e-5 b b",
+      "A -n 1000000 -s 1 -o /dev/null",
+    ) == CommandResult { stdout: "{summary}\n" }
   })
 }
 
@@ -162,7 +186,7 @@ test "a rate of exactly 0.01 has four decimals" with scenarios {
     worst four-momentum imbalance: 1.8e-16 of the parent's energy
     """
   with_tool(() => {
-    expect summarize("decay A 0.99 a a\ndecay A 0.01 a b", "-n 1000 -s 8")
+    expect run_table(one_percent, "A -n 1000 -s 8 -o /dev/null")
       == CommandResult { stdout: "{summary}\n" }
   })
 }
@@ -183,7 +207,7 @@ test "a rate just under 0.01 has five decimals" with scenarios {
     worst four-momentum imbalance: 1.8e-16 of the parent's energy
     """
   with_tool(() => {
-    expect summarize("decay A 0.99 a a\ndecay A 0.01 a b", "-n 1001 -s 8")
+    expect run_table(one_percent, "A -n 1001 -s 8 -o /dev/null")
       == CommandResult { stdout: "{summary}\n" }
   })
 }
@@ -205,14 +229,16 @@ test "the rates' column widens for a very rare particle" with scenarios {
     worst four-momentum imbalance: 3.6e-16 of the parent's energy
     """
   with_tool(() => {
-    expect summarize("decay A 1 a a\ndecay A 1e-5 a b", "-n 300000 -s 3")
-      == CommandResult { stdout: "{summary}\n" }
+    expect run_table(
+      "{equal_daughters}\ndecay A 1 a a\ndecay A 1e-5 a b",
+      "A -n 300000 -s 3 -o /dev/null",
+    ) == CommandResult { stdout: "{summary}\n" }
   })
 }
 
 test "the summary's counts are those of the events that were written" with scenarios {
   with_tool(() => {
-    result = run_command("toy V -n 50")
+    result = run_table(toy, "V -n 50")
     count = result.stdout.count("─ A ")
     rows = result.stderr.lines().map(line => line.words().list().join(" "))
     expect rows.has("V -> A c 0.6 75% {2 * count}% {count}")
@@ -222,11 +248,11 @@ test "the summary's counts are those of the events that were written" with scena
 
 test "a seed gives the same events, however many more are asked for" with scenarios {
   with_tool(() => {
-    first = run_command("toy V -n 5 --seed 7")
+    first = run_table(toy, "V -n 5 --seed 7")
     expect first.exit_code == 0 and first.stdout.count("event ") == 5
-    expect run_command("toy V -n 5 --seed 7") == first
-    expect run_command("toy V -n 9 --seed 7").stdout.starts_with(first.stdout)
-    expect run_command("toy V -n 5 --seed 8").stdout != first.stdout
+    expect run_table(toy, "V -n 5 --seed 7") == first
+    expect run_table(toy, "V -n 9 --seed 7").stdout.starts_with(first.stdout)
+    expect run_table(toy, "V -n 5 --seed 8").stdout != first.stdout
   })
 }
 
@@ -234,7 +260,7 @@ test "a seed gives the same events, however many more are asked for" with scenar
 // samples have changed (rule 6 in NOTES.md), so mend the code and don't record them again.
 test "a known seed gives the events that it always has" with scenarios {
   with_tool(() => {
-    result = run_command("golden A -p 1,-2,30 -n 3 --seed 4")
+    result = run_table(golden_table.utf8_lossy(), "A -p 1,-2,30 -n 3 --seed 4")
     expect result.stdout == golden_events.utf8_lossy()
   })
 }
@@ -245,7 +271,7 @@ test "different seeds share no event" with scenarios {
   with_tool(() => {
     var seen = Set<Text>()
     for seed in seeds {
-      for line in run_command("toy V -n 200 -f jsonl --seed {seed}").stdout.lines() {
+      for line in run_table(toy, "V -n 200 -f jsonl --seed {seed}").stdout.lines() {
         (_number, particles) = line.cut(',')
         seen.add(particles else "")
       }
@@ -258,13 +284,12 @@ test "different seeds share no event" with scenarios {
 test "if no channel remains, it says so and writes no event" with scenarios {
   message = "no decay channel remains for stuck, whose mass is 1.5\n"
     + "  stuck -> c c: the daughters weigh 2"
-  with_tool(() => { expect run_command("toy stuck") == refusal(1, message) })
+  with_tool(() => { expect run_table(toy, "stuck") == refusal(1, message) })
 }
 
 test "a dead end is refused before any event, however rare it is" with scenarios {
   table = """
-    particle A 5
-    particle a 1
+    {three_particles}
     particle stuck 1.5
     decay A 1 a a
     decay A 1e-60 a stuck
@@ -272,10 +297,7 @@ test "a dead end is refused before any event, however rare it is" with scenarios
     """
   message = "no decay channel remains for stuck, whose mass is 1.5\n"
     + "  stuck -> a a: the daughters weigh 2"
-  with_tool(() => {
-    write_file("table", table)
-    expect run_command("table A") == refusal(1, message)
-  })
+  with_tool(() => { expect run_table(table, "A") == refusal(1, message) })
 }
 
 test "a channel at its threshold is open, even if a photon gets no energy" with scenarios {
@@ -286,8 +308,7 @@ test "a channel at its threshold is open, even if a photon gets no energy" with 
     └─ gamma  m=0  E=0  p=(0, 0, 0)
     """
   with_tool(() => {
-    write_file("table", "particle A 2\nparticle a 2\nparticle gamma 0\ndecay A 1 a gamma\n")
-    result = run_command("table A")
+    result = run_table("particle A 2\nparticle a 2\nparticle gamma 0\ndecay A 1 a gamma", "A")
     expect result.exit_code == 0 and result.stdout == "{tree}\n\n"
   })
 }
@@ -295,45 +316,29 @@ test "a channel at its threshold is open, even if a photon gets no energy" with 
 test "bad input is refused" with scenarios {
   with_tool(() => {
     expect run_command("x A") == refusal(2, "\"x\": no such file or folder")
-    expect run_command("bad A") == refusal(2, "bad:2: the mass x isn't a number")
-    expect run_command("toy Q") == refusal(2, "toy has no particle named Q")
-    expect run_command("toy A -p 1,2")
+    expect run_table("particle A 1\nparticle B x", "A")
+      == refusal(2, "t.txt:2: the mass x isn't a number")
+    expect run_table(toy, "Q") == refusal(2, "t.txt has no particle named Q")
+    expect run_table(toy, "A -p 1,2")
       == refusal(2, "--momentum needs three numbers, as in 0,0,12.5")
-    expect run_command("toy A -p 1,nan,2") == refusal(2, "--momentum: \"nan\" isn't a number")
-    expect run_command("toy A -p 0,0,-1e26")
+    expect run_table(toy, "A -p 1,nan,2") == refusal(2, "--momentum: \"nan\" isn't a number")
+    expect run_table(toy, "A -p 0,0,-1e26")
       == refusal(2, "--momentum: \"-1e26\" is larger than 1e25")
-    expect run_command("toy A -n -1").exit_code == 2
+    expect run_table(toy, "A -n -1").exit_code == 2
     expect run_command("--help").stdout.contains("usage")
   })
 }
 
 test "a reader that goes away ends the tool with 141" with scenarios {
-  with_tool(() => {
-    process = start_command("toy A")
+  with_tool([("t.txt", toy)], () => {
+    process = start_command("t.txt A")
     process.close_output()
     expect process.wait_for_exit(1m) == 141
   })
 }
 
-const two_branches = """
-  particle A 10
-  particle K 3
-  particle R 4
-  particle a 1
-  particle b 0.5
-  decay A 1 K R
-  decay K 1 b b
-  decay R 1 a a
-  """
-
-// Returns the result of a run that starts from the table's particle A.
-fn run_table(table: Str, options: Str) -> CommandResult {
-  write_file("t.txt", table)
-  run_command("t.txt A {options}")
-}
-
 test "with a lifetime line, JSON has each particle's origin and proper time" with scenarios {
-  table = "lifetime A 0\n{two_branches}\nlifetime a 7800  # stable, so unused\n"
+  table = "lifetime A 0\n{two_branches}\nlifetime a 7800  # stable, so unused"
   line = `{"event":1,"particles":[`
     + `{"id":0,"name":"A","parent":null,"daughters":[1,2],"mass":10,"energy":10.677078252031311,`
     + `"momentum":[1,-2,3],`
@@ -357,28 +362,20 @@ test "with a lifetime line, JSON has each particle's origin and proper time" wit
     + `"momentum":[0.48587004291791025,-2.3619728428171562,0.6442500126059478],`
     + `"origin":[0,0,0,0],"lived":null}]}`
   with_tool(() => {
-    result = run_table(table, "-p 1,-2,3 -n 1 -s 1 -f jsonl")
+    result = run_table(table, "A -p 1,-2,3 -n 1 -s 1 -f jsonl")
     expect result.exit_code == 0 and result.stdout == "{line}\n"
   })
 }
 
-const two_channels = """
-  particle A 5
-  particle a 1
-  particle b 2
-  decay A 3 a a
-  decay A 1 a b
-  """
-
 test "a second lifetime is a bad table" with scenarios {
   with_tool(() => {
-    expect run_table("{two_channels}\nlifetime A 0.455\nlifetime A 0.455\n", "")
+    expect run_table("{two_channels}\nlifetime A 0.455\nlifetime A 0.455", "A")
       == refusal(2, "t.txt:7: A already has a lifetime")
   })
 }
 
 test "a tree marks a particle that escaped, and leaves out its daughters" with scenarios {
-  table = "{two_branches}\nlifetime K 1e25\n"
+  table = "{two_branches}\nlifetime K 1e25"
   trees = """
     event 1
     A  m=10  E=11.180339887498949  p=(0, 0, 5)  origin=(0, 0, 0, 0)  lived=0
@@ -395,13 +392,13 @@ test "a tree marks a particle that escaped, and leaves out its daughters" with s
        └─ a  m=1  E=1.5659602085534752  p=(-0.2333370173657418, 0.25244829830612525, -1.15501301628252)  origin=(0, 0, 0, 0)
     """
   with_tool(() => {
-    result = run_table(table, "-p 0,0,5 -n 2 -s 7 --detector 1000,3000")
+    result = run_table(table, "A -p 0,0,5 -n 2 -s 7 --detector 1000,3000")
     expect result.exit_code == 0 and result.stdout == "{trees}\n\n"
   })
 }
 
 test "JSON says whether each particle escaped, and its ids are still positions" with scenarios {
-  table = "{two_branches}\nlifetime K 1e25\n"
+  table = "{two_branches}\nlifetime K 1e25"
   line = `{"event":1,"particles":[`
     + `{"id":0,"name":"A","parent":null,"daughters":[1,2],"mass":10,"energy":11.180339887498949,`
     + `"momentum":[0,0,5],`
@@ -419,7 +416,7 @@ test "JSON says whether each particle escaped, and its ids are still positions" 
     + `"momentum":[0.5341128066342828,-0.3997370032262601,0.6223120994789145],`
     + `"origin":[0,0,0,0],"lived":null,"escaped":false}]}`
   with_tool(() => {
-    result = run_table(table, "-p 0,0,5 -n 1 -s 7 --detector 1000,3000 -f jsonl")
+    result = run_table(table, "A -p 0,0,5 -n 1 -s 7 --detector 1000,3000 -f jsonl")
     expect result.exit_code == 0 and result.stdout == "{line}\n"
   })
 }
@@ -459,13 +456,13 @@ test "the summary covers only what the detector saw" with scenarios {
     worst four-momentum imbalance: 3.6e-16 of the parent's energy
     """
   with_tool(() => {
-    expect run_table(table, "-p 0,0,0 -n 2000 -s 3 --detector 1,1 -o /dev/null")
+    expect run_table(table, "A -p 0,0,0 -n 2000 -s 3 --detector 1,1 -o /dev/null")
       == CommandResult { stdout: "{summary}\n" }
   })
 }
 
 test "a particle on the axis stays inside the narrowest detector" with scenarios {
-  table = "{two_channels}\nlifetime A 0.455\n"
+  table = "{two_channels}\nlifetime A 0.455"
   summary = """
     100 events of A, seed 2
 
@@ -481,13 +478,13 @@ test "a particle on the axis stays inside the narrowest detector" with scenarios
     worst four-momentum imbalance: 2.8e-16 of the parent's energy
     """
   with_tool(() => {
-    expect run_table(table, "-p 0,0,-50 -n 100 -s 2 --detector 1e-20,1e20 -o /dev/null")
+    expect run_table(table, "A -p 0,0,-50 -n 100 -s 2 --detector 1e-20,1e20 -o /dev/null")
       == CommandResult { stdout: "{summary}\n" }
   })
 }
 
 test "the starting particle can escape" with scenarios {
-  table = "{two_channels}\nlifetime A 0.455\n"
+  table = "{two_channels}\nlifetime A 0.455"
   summary = """
     100 events of A, seed 2
 
@@ -501,24 +498,24 @@ test "the starting particle can escape" with scenarios {
     worst four-momentum imbalance: 0 of the parent's energy
     """
   with_tool(() => {
-    expect run_table(table, "-p 0,0,-50 -n 100 -s 2 --detector 1e20,1e-20 -o /dev/null")
+    expect run_table(table, "A -p 0,0,-50 -n 100 -s 2 --detector 1e20,1e-20 -o /dev/null")
       == CommandResult { stdout: "{summary}\n" }
   })
 }
 
 test "a detector needs a lifetime line, whether or not the chain can be finished" with scenarios {
   with_tool(() => {
-    expect run_table(two_channels, "--detector 1000,3000")
+    expect run_table(two_channels, "A --detector 1000,3000")
       == refusal(2, "--detector needs a `lifetime` line, and t.txt has none")
-    expect run_command("toy stuck --detector 1,1").exit_code == 2
+    expect run_table(toy, "stuck --detector 1,1").exit_code == 2
   })
 }
 
 test "a detector needs two numbers above 0, within the table's limits" with scenarios {
-  table = "{two_channels}\nlifetime a 0\n"
+  table = "{two_channels}\nlifetime a 0"
   with_tool(() => {
     for size in ["", "1", "1,2,3", "1,2,"] {
-      expect run_table(table, "--detector={size}")
+      expect run_table(table, "A --detector={size}")
         == refusal(2, "--detector needs two numbers, as in 1000,3000")
     }
 
@@ -531,39 +528,23 @@ test "a detector needs two numbers above 0, within the table's limits" with scen
       ("1e-61", "has more than 60 decimal places"),
     ] {
       refused = refusal(2, "--detector: \"{number}\" {problem}")
-      expect run_table(table, "--detector {number},1") == refused
-      expect run_table(table, "--detector 1,{number}") == refused
+      expect run_table(table, "A --detector {number},1") == refused
+      expect run_table(table, "A --detector 1,{number}") == refused
     }
 
-    expect run_table(table, "--detector 1e-60,1e25").exit_code == 0
+    expect run_table(table, "A --detector 1e-60,1e25").exit_code == 0
   })
 }
 
 test "a chain that can't be finished is refused, even if it would always escape" with scenarios {
   ending = each("decay b 1 A A", "decay b 1 b g", "decay b 1 g g\ndecay g 1 g g")
-  table = "{two_channels}\nparticle g 0\nlifetime A 1e25\n{ending}\n"
+  table = "{two_channels}\nparticle g 0\nlifetime A 1e25\n{ending}"
   with_tool(() => {
-    without = run_table(table, "-p 1,2,3")
+    without = run_table(table, "A -p 1,2,3")
     expect without.exit_code == 1
-    expect run_table(table, "-p 1,2,3 --detector 1,1") == without
+    expect run_table(table, "A -p 1,2,3 --detector 1,1") == without
   })
 }
-
-const signal = """
-  particle A 10
-  particle K 3
-  particle R 4
-  particle a 1
-  particle b 0.5
-  decay A 0.9 R a
-  decay A 0.0998 a a b
-  decay A 2e-4 K R
-  decay K 3 b b
-  decay K 1 a b
-  decay R 0.6 K b
-  decay R 0.4 a a
-  decay R 0.1 K K
-  """
 
 test "a whole chain can be forced, and its daughters are in the table's order" with scenarios {
   trees = """
@@ -591,8 +572,8 @@ test "a whole chain can be forced, and its daughters are in the table's order" w
     """
   with_tool(() => {
     result = run_table(
-      signal,
-      "-p 0,0,5 -n 2 -s 7 --force 'A -> R K' --force 'R -> K b' --force 'K -> a b'",
+      rare_chain,
+      "A -p 0,0,5 -n 2 -s 7 --force 'A -> R K' --force 'R -> K b' --force 'K -> a b'",
     )
     expect result.exit_code == 0 and result.stdout == "{trees}\n\n"
   })
@@ -623,20 +604,16 @@ test "the summary marks the forced channels, and keeps the table's odds" with sc
     """
   with_tool(() => {
     expect run_table(
-      signal,
-      "-p 1,-2,3 -n 2000 -s 3 --force 'K -> a b' --force 'A -> K R' -o /dev/null",
+      rare_chain,
+      "A -p 1,-2,3 -n 2000 -s 3 --force 'K -> a b' --force 'A -> K R' -o /dev/null",
     ) == CommandResult { stdout: "{summary}\n" }
   })
 }
 
 test "a channel with a fraction of 0 can be forced" with scenarios {
   table = """
-    particle A 5
-    particle a 1
-    particle b 2
+    {two_channels}
     particle X 0.25
-    decay A 3 a a
-    decay A 1 a b
     decay A 0 b X X
     """
   summary = """
@@ -655,17 +632,14 @@ test "a channel with a fraction of 0 can be forced" with scenarios {
     worst four-momentum imbalance: 1.8e-16 of the parent's energy
     """
   with_tool(() => {
-    expect run_table(table, "-p 0,0,0 -n 100 -s 2 --force 'A -> X b X' -o /dev/null")
+    expect run_table(table, "A -p 0,0,0 -n 100 -s 2 --force 'A -> X b X' -o /dev/null")
       == CommandResult { stdout: "{summary}\n" }
   })
 }
 
 test "the first line that matches is forced, and an absent parent changes nothing" with scenarios {
   table = """
-    particle A 10
-    particle K 3
-    particle a 1
-    particle b 0.5
+    {five_particles}
     particle Z 4
     decay A 1 K K
     decay K 2 a b
@@ -694,16 +668,14 @@ test "the first line that matches is forced, and an absent parent changes nothin
   with_tool(() => {
     expect run_table(
       table,
-      "-p 0,0,50 -n 500 -s 5 --force 'K  ->  a b b' --force 'Z -> b b' -o /dev/null",
+      "A -p 0,0,50 -n 500 -s 5 --force 'K  ->  a b b' --force 'Z -> b b' -o /dev/null",
     ) == CommandResult { stdout: "{summary}\n" }
   })
 }
 
 test "a forced decay has its proper time, and avoids the dead end of another" with scenarios {
   table = """
-    particle A 5
-    particle a 1
-    particle b 2
+    {three_particles}
     particle S 1.5
     decay A 3 a S
     decay A 1 a b
@@ -721,26 +693,26 @@ test "a forced decay has its proper time, and avoids the dead end of another" wi
     + `"momentum":[1.2112439160746546,-0.9084756885182443,4.55929536982477],`
     + `"origin":[0.0537098733042791,0,0,0.03797861563012607],"lived":null}]}`
   with_tool(() => {
-    result = run_table(table, "-p 0,0,5 -n 1 -s 1 --force 'A -> a b' -f jsonl")
+    result = run_table(table, "A -p 0,0,5 -n 1 -s 1 --force 'A -> a b' -f jsonl")
     expect result.exit_code == 0 and result.stdout == "{line}\n"
   })
 }
 
 test "a bad --force is refused, with its text" with scenarios {
   with_tool(() => {
-    expect run_table(signal, "--force 'A -> a b'")
+    expect run_table(rare_chain, "A --force 'A -> a b'")
       == refusal(2, "--force: \"A -> a b\" matches no `decay` line in the table")
-    expect run_table(signal, "--force 'K -> a b' --force 'K -> b b'")
+    expect run_table(rare_chain, "A --force 'K -> a b' --force 'K -> b b'")
       == refusal(2, "--force: \"K -> b b\" is the second for its parent")
 
     form = "PARENT -> DAUGHTER DAUGHTER..., with spaces between the words"
     for text in ["A K R", "A->K  R", "-> K R", ""] {
-      expect run_table(signal, "--force '{text}'")
+      expect run_table(rare_chain, "A --force '{text}'")
         == refusal(2, "--force: \"{text}\" isn't of the form {form}")
     }
 
     // It makes no difference that the parent never appears, or that the chain can't be finished.
-    expect run_command("toy stuck --force 'V -> c c'").exit_code == 2
+    expect run_table(toy, "stuck --force 'V -> c c'").exit_code == 2
   })
 }
 
@@ -750,23 +722,15 @@ test "a forced channel that's closed is refused, if a chain could reach it" with
     + "  R -> a a: another channel is forced\n"
     + "  R -> K K: the daughters weigh 6"
   with_tool(() => {
-    expect run_table(signal, "--force 'R -> K K'") == refusal(1, message)
+    expect run_table(rare_chain, "A --force 'R -> K K'") == refusal(1, message)
 
-    without_r = run_table(signal, "-n 5 --force 'A -> a a b'")
+    without_r = run_table(rare_chain, "A -n 5 --force 'A -> a a b'")
     expect without_r.exit_code == 0
-    expect run_table(signal, "-n 5 --force 'A -> a a b' --force 'R -> K K'") == without_r
+    expect run_table(rare_chain, "A -n 5 --force 'A -> a a b' --force 'R -> K K'") == without_r
   })
 }
 
 test "another line with the forced daughters is marked" with scenarios {
-  table = """
-    particle A 5
-    particle b 1
-    particle g 0
-    decay A 0.3 b g
-    decay A 0.2 b g
-    decay A 0.5 g g
-    """
   summary = """
     1,000 events of A, seed 1
 
@@ -783,17 +747,14 @@ test "another line with the forced daughters is marked" with scenarios {
     worst four-momentum imbalance: 3.6e-16 of the parent's energy
     """
   with_tool(() => {
-    expect run_table(table, "-n 1000 -s 1 --force 'A -> b g' -o /dev/null")
+    expect run_table(repeated_line, "A -n 1000 -s 1 --force 'A -> b g' -o /dev/null")
       == CommandResult { stdout: "{summary}\n" }
   })
 }
 
 test "the same daughters are marked in any order and at any fraction" with scenarios {
   table = """
-    particle A 10
-    particle K 3
-    particle a 1
-    particle b 0.5
+    {five_particles}
     decay A 0 b K a
     decay A 4 K a
     decay A 1 a b K
@@ -825,17 +786,14 @@ test "the same daughters are marked in any order and at any fraction" with scena
     worst four-momentum imbalance: 3.6e-16 of the parent's energy
     """
   with_tool(() => {
-    expect run_table(table, "-p 0,0,20 -n 400 -s 4 --force 'A -> K a b' -o /dev/null")
+    expect run_table(table, "A -p 0,0,20 -n 400 -s 4 --force 'A -> K a b' -o /dev/null")
       == CommandResult { stdout: "{summary}\n" }
   })
 }
 
 test "only a forced channel's own repeats are marked" with scenarios {
   table = """
-    particle A 10
-    particle K 3
-    particle a 1
-    particle b 0.5
+    {five_particles}
     decay A 1 K K
     decay A 1 a b
     decay A 2 b a
@@ -865,17 +823,14 @@ test "only a forced channel's own repeats are marked" with scenarios {
     worst four-momentum imbalance: 3.6e-16 of the parent's energy
     """
   with_tool(() => {
-    expect run_table(table, "-n 250 -s 9 --force 'A -> K K' --force 'K -> b a' -o /dev/null")
+    expect run_table(table, "A -n 250 -s 9 --force 'A -> K K' --force 'K -> b a' -o /dev/null")
       == CommandResult { stdout: "{summary}\n" }
   })
 }
 
 test "repeats are marked even if every parent escaped" with scenarios {
   table = """
-    particle A 10
-    particle K 3
-    particle a 1
-    particle b 0.5
+    {five_particles}
     decay A 1 K a
     decay A 3 a K
     decay K 1 a b
@@ -903,16 +858,14 @@ test "repeats are marked even if every parent escaped" with scenarios {
   with_tool(() => {
     expect run_table(
       table,
-      "-p 0,0,50 -n 100 -s 2 --detector 1e-20,1e-20 --force 'A -> a K' --force 'K -> a b' -o /dev/null",
+      "A -p 0,0,50 -n 100 -s 2 --detector 1e-20,1e-20 --force 'A -> a K' --force 'K -> a b' -o /dev/null",
     ) == CommandResult { stdout: "{summary}\n" }
   })
 }
 
-test "nothing is marked without --force, and a table needs no final line break" with scenarios {
+test "nothing is marked without --force" with scenarios {
   table = """
-    particle A 5
-    particle b 1
-    particle g 0
+    {with_photon}
     decay A 0.3 b g
     decay A 0.2 g b
     decay A 0.5 g g
@@ -933,19 +886,21 @@ test "nothing is marked without --force, and a table needs no final line break" 
     worst four-momentum imbalance: 3.6e-16 of the parent's energy
     """
   with_tool(() => {
-    expect run_table(table, "-n 1000 -s 6 -o /dev/null") == CommandResult { stdout: "{summary}\n" }
+    expect run_table(table, "A -n 1000 -s 6 -o /dev/null")
+      == CommandResult { stdout: "{summary}\n" }
+  })
+}
+
+test "a table needs no final line break" with scenarios {
+  with_tool(() => {
+    without = run_table(two_channels, "A -n 100", ending: "")
+    expect read_file("t.txt") is some(table) and table.ends_with("decay A 1 a b")
+    expect without.exit_code == 0 and without.stderr.contains("A -> a b")
+    expect without == run_table(two_channels, "A -n 100", ending: "\n")
   })
 }
 
 test "a table whose name is like a hidden file's is left alone" with scenarios {
-  table = """
-    particle A 5
-    particle b 1
-    particle g 0
-    decay A 0.3 b g
-    decay A 0.2 b g
-    decay A 0.5 g g
-    """
   summary = """
     10 events of A, seed 3
 
@@ -960,11 +915,10 @@ test "a table whose name is like a hidden file's is left alone" with scenarios {
 
     worst four-momentum imbalance: 1.8e-16 of the parent's energy
     """
-  with_tool(() => {
-    write_file(".ev.txt.mine-2.saving", table)
-    expect run_command("toy V -n 10 -s 3 -o ev.txt").exit_code == 0
+  with_tool([(".ev.txt.mine-2.saving", repeated_line)], () => {
+    expect run_table(toy, "V -n 10 -s 3 -o ev.txt").exit_code == 0
     expect run_command(".ev.txt.mine-2.saving A -n 10 -s 3 --force 'A -> g g' -o ev.txt")
       == CommandResult { stdout: "{summary}\n" }
-    expect read_file(".ev.txt.mine-2.saving") == table
+    expect read_file(".ev.txt.mine-2.saving") == repeated_line
   })
 }
