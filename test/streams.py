@@ -50,6 +50,16 @@ for into in [into_pipe, into_file, into_socket]:
 # Saving the events replaces this file, so a summary that was printed to it would be lost.
 assert into_file(["-o", "printed"]) == (EVENTS, SUMMARY)
 
+# The simulated machine can't write events to standard error, so this case is here.
+Path("photon").write_text("particle A 5\nparticle g 0\ndecay A 1 g g\nlifetime g 1e25\n")
+arguments = "photon g -p 3,0,4 -n 2 -s -7 --detector 1,1 -o /dev/stderr".split()
+result = subprocess.run([COMMAND[0], *arguments], capture_output=True, check=True)
+assert result.stdout == (
+    b"2 events of g, seed -7\n\nparticle  count  per event\ng             2     1.0000  stable\n"
+)
+photon = b"g  m=0  E=5  p=(3, 0, 4)  origin=(0, 0, 0, 0)"
+assert result.stderr == b"event 1\n%s\n\nevent 2\n%s\n\n" % (photon, photon)
+
 
 REFUSAL = b"decay: --out would replace the file that the summary is going to\n"
 

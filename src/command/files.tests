@@ -4,7 +4,7 @@ import server/scenarios {
   CommandResult, check_all_or_nothing, read_file, run_command, start_command,
 }
 import ../main { refusal, run_table, with_tool }
-import ./tables { repeated_line, toy, two_channels }
+import ./tables { one_closed, repeated_line, toy, two_channels }
 
 test "a table needs no final line break" with scenarios {
   with_tool(() => {
@@ -15,6 +15,21 @@ test "a table needs no final line break" with scenarios {
   })
 }
 
+test "a table may have a byte-order mark, CR LF, tabs and its decays first" with scenarios {
+  table = "\u{feff}decay A 9 c c\r\ndecay A 1 b c#exactly at threshold\r\n"
+    + "particle A 0.3\r\nparticle\tb 1e-1\r\nparticle c .2"
+  particles = `"particles":[`
+    + `{"id":0,"name":"A","parent":null,"daughters":[1,2],"mass":0.3,"energy":0.3,`
+    + `"momentum":[0,0,0]},`
+    + `{"id":1,"name":"b","parent":0,"daughters":[],"mass":0.1,"energy":0.1,"momentum":[0,0,0]},`
+    + `{"id":2,"name":"c","parent":0,"daughters":[],"mass":0.2,"energy":0.2,"momentum":[0,0,0]}]`
+  with_tool(() => {
+    result = run_table(table, "A -n 2 -f jsonl -o /dev/stdout", ending: "\r\n")
+    expect result.exit_code == 0 and result.stderr.contains("closed")
+    expect result.stdout == "\{\"event\":1,{particles}}\n\{\"event\":2,{particles}}\n"
+  })
+}
+
 test "the events can go to a file, but not over the table" with scenarios {
   with_tool(() => {
     expect run_table(toy, "V -n 3 -o events").exit_code == 0
@@ -22,6 +37,22 @@ test "the events can go to a file, but not over the table" with scenarios {
     expect run_table(toy, "V -o ./t.txt") == refusal(2, "--out would overwrite the table")
     expect read_file("t.txt") == "{toy}\n"
     expect run_table(toy, "V -o missing/events").exit_code == 3
+  })
+}
+
+test "a run of no events leaves an empty file, even after a refusal" with scenarios {
+  with_tool(() => {
+    expect run_table(one_closed, "A -o ./t.txt") == refusal(2, "--out would overwrite the table")
+    expect run_command("t.txt A -n 0 -o ev.txt")
+      == CommandResult { stdout: "0 events of A, seed 1\n" }
+    expect read_file("ev.txt") == ""
+  })
+}
+
+test "if the events can't be saved, it says why and has no summary" with scenarios {
+  message = `couldn't write the events: "missing/ev.txt": no such file or folder`
+  with_tool(() => {
+    expect run_table(one_closed, "A -o missing/ev.txt") == refusal(3, message)
   })
 }
 

@@ -1,7 +1,7 @@
 // What the command refuses: bad input with exit code 2, and a chain that can't be finished with 1.
 import server/scenarios { run_command }
 import ../main { refusal, run_table, with_tool }
-import ./tables { rare_chain, three_particles, toy, two_channels }
+import ./tables { one_closed, rare_chain, three_particles, toy, two_channels }
 
 test "bad input is refused" with scenarios {
   with_tool(() => {
@@ -117,5 +117,43 @@ test "a forced channel that's closed is refused, if a chain could reach it" with
     without_r = run_table(rare_chain, "A -n 5 --force 'A -> a a b'")
     expect without_r.exit_code == 0
     expect run_table(rare_chain, "A -n 5 --force 'A -> a a b' --force 'R -> K K'") == without_r
+  })
+}
+
+test "a cycle that's forced is refused, though its particle would always escape" with scenarios {
+  table = """
+    particle A 5
+    particle B 5
+    particle g 0
+    decay A 1 g g
+    decay A 0 B g
+    decay B 1 A g
+    lifetime A 1e25
+    """
+  message = "a chain might never end, since a particle can decay back to itself: A -> B -> A"
+  with_tool(() => {
+    expect run_table(table, "A -p 0,0,50 --detector 1,1 --force 'A -> g B'") == refusal(1, message)
+  })
+}
+
+test "a massless parent is refused, even in a run of no events" with scenarios {
+  table = """
+    particle A 5
+    particle Z 0
+    particle g 0
+    decay A 1 g g
+    decay A 1e-60 Z g
+    decay Z 1 g g
+    """
+  message = "Z is massless, so it has no rest frame to decay in"
+  with_tool(() => { expect run_table(table, "A -n 0") == refusal(1, message) })
+}
+
+test "a chain that can't be finished is refused before a bad --out is" with scenarios {
+  message = "no decay channel remains for A, whose mass is 5\n"
+    + "  A -> a a: another channel is forced\n"
+    + "  A -> b b: the daughters weigh 6"
+  with_tool(() => {
+    expect run_table(one_closed, "A --force 'A -> b b' -o ./t.txt") == refusal(1, message)
   })
 }

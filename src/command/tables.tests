@@ -23,6 +23,7 @@ pub const equal_daughters = "particle A 5\nparticle a 1\nparticle b 1"
 pub const with_photon = "particle A 5\nparticle b 1\nparticle g 0"
 
 pub const two_channels = "{three_particles}\ndecay A 3 a a\ndecay A 1 a b"
+pub const one_closed = "particle A 5\nparticle a 1\nparticle b 3\ndecay A 1 a a\ndecay A 1 b b"
 pub const two_branches = "{five_particles}\ndecay A 1 K R\ndecay K 1 b b\ndecay R 1 a a"
 pub const one_percent = "{equal_daughters}\ndecay A 0.99 a a\ndecay A 0.01 a b"
 pub const repeated_line = "{with_photon}\ndecay A 0.3 b g\ndecay A 0.2 b g\ndecay A 0.5 g g"
