@@ -2,22 +2,19 @@
 """Compares the built program's runs with and without a detector."""
 import json
 import math
-import os
-import subprocess
 from collections import Counter
 from fractions import Fraction
-from pathlib import Path
 
-EXAMPLES = Path(__file__).parent / "../examples"
-TIMED = EXAMPLES / "mesons_with_lifetimes.txt"
+from support import MESONS, PROJECT, run_program, write_table
+
+TIMED = PROJECT / "examples/mesons_with_lifetimes.txt"
 
 
-def run(table, arguments):
-    """Returns the events, and the words of each row of the summary."""
-    command = [os.environ["PROGRAM"], table, *arguments.split(), "-f", "jsonl"]
-    result = subprocess.run(command, check=True, capture_output=True, text=True)
+def events_and_rows(table, arguments):
+    """Returns a run's events, and the words of each row of its summary."""
+    result = run_program(table, *arguments.split(), "-f", "jsonl")
     events = [json.loads(line)["particles"] for line in result.stdout.splitlines()]
-    return events, [row.split() for row in result.stderr.splitlines()]
+    return events, [row.split() for row in result.stderr.decode().splitlines()]
 
 
 def without_flight(particle):
@@ -68,18 +65,18 @@ def check_summary(rows, events):
 
 
 for arguments in ["B0 -p 0,0,50 -n 2000 -s 7", "B0 -p 1,2,-3 -n 2000 -s -1"]:
-    plain, plain_rows = run(EXAMPLES / "mesons.txt", arguments)
-    whole, whole_rows = run(TIMED, arguments)
+    plain, plain_rows = events_and_rows(MESONS, arguments)
+    whole, whole_rows = events_and_rows(TIMED, arguments)
     assert [list(map(without_flight, particles)) for particles in whole] == plain
     assert whole_rows == plain_rows
 
     for size in ["1000,1000", "0.1,5", "5,0.1", "1e-60,1e-60", "1e25,1e25"]:
-        seen, rows = run(TIMED, f"{arguments} --detector {size}")
+        seen, rows = events_and_rows(TIMED, f"{arguments} --detector {size}")
         assert seen == [seen_by(*map(Fraction, size.split(",")), each) for each in whole], size
         check_summary(rows, seen)
 
 # A beam thins out as exp(-distance / mean flight). This allows four standard deviations.
-beam, _ = run(TIMED, "K0S -p 0,0,15 -n 20000 --detector 1,1000")
+beam, _ = events_and_rows(TIMED, "K0S -p 0,0,15 -n 20000 --detector 1,1000")
 share = math.exp(-1000 / (26.84 * 15 / 0.497611))
 escaped = sum(particles[0]["escaped"] for particles in beam)
 assert abs(escaped - share * len(beam)) < 4 * math.sqrt(len(beam) * share * (1 - share)), escaped
@@ -87,8 +84,8 @@ assert abs(escaped - share * len(beam)) < 4 * math.sqrt(len(beam) * share * (1 -
 # A tree of 32,767 particles, of which the detector loses a part.
 lines = [f"particle T{level} {3**level}\nlifetime T{level} 1" for level in range(15)]
 lines += [f"decay T{level + 1} 1 T{level} T{level}" for level in range(14)]
-Path("tree").write_text("\n".join(lines))
-[whole], _ = run("tree", "T14")
-[seen], rows = run("tree", "T14 --detector 100,100")
+tree = write_table("\n".join(lines))
+[whole], _ = events_and_rows(tree, "T14")
+[seen], rows = events_and_rows(tree, "T14 --detector 100,100")
 assert seen == seen_by(100, 100, whole) and 1000 < len(seen) < len(whole), len(seen)
 check_summary(rows, [seen])

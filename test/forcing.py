@@ -2,21 +2,14 @@
 """Compares the built program's forced runs with those of a table that's been cut down by hand."""
 import json
 import math
-import os
 import random
-import subprocess
 from collections import Counter
-from pathlib import Path
 
-EXAMPLES = Path(__file__).parent / "../examples"
+from support import MESONS, run_program, write_table
 
 
-def run(lines, arguments, forces=()):
-    Path("table").write_text("\n".join(" ".join(map(str, line)) for line in lines))
-    command = [os.environ["PROGRAM"], "table", *arguments.split()]
-    for force in forces:
-        command += ["--force", force]
-    return subprocess.run(command, capture_output=True, text=True)
+def table_of(lines):
+    return write_table("\n".join(" ".join(map(str, line)) for line in lines))
 
 
 def cut_down(lines, forces):
@@ -34,7 +27,9 @@ def cut_down(lines, forces):
 
 
 def check_same(lines, arguments, forces):
-    forced, cut = run(lines, arguments, forces), run(cut_down(lines, forces), arguments)
+    options = [word for force in forces for word in ["--force", force]]
+    forced = run_program(table_of(lines), *arguments.split(), *options, check=False)
+    cut = run_program(table_of(cut_down(lines, forces)), *arguments.split(), check=False)
     assert (forced.returncode, forced.stdout) == (cut.returncode, cut.stdout), (lines, forces)
     return forced
 
@@ -58,14 +53,14 @@ for seed in range(500):
 assert set(exit_codes) == {0, 1} and min(exit_codes.values()) > 50, exit_codes
 
 # This is README.md's chain, and its way of finding the odds.
-text = (EXAMPLES / "mesons.txt").read_text()
+text = MESONS.read_text()
 mesons = [words for line in text.splitlines() if (words := line.partition("#")[0].split())]
 chain = ["B0 -> J/psi K0S", "J/psi -> mu+ mu-", "K0S -> pi+ pi-"]
 result = check_same(mesons, "B0 -p 0,0,50 -n 10000 -f jsonl", chain)
 events = [json.loads(line)["particles"] for line in result.stdout.splitlines()]
 names = Counter(" ".join(particle["name"] for particle in particles) for particles in events)
 assert names == {"B0 J/psi K0S mu+ mu- pi+ pi-": 10_000}, names
-rows = [row.split() for row in result.stderr.splitlines() if row.endswith("  forced")]
+rows = [row.split() for row in result.stderr.decode().splitlines() if row.endswith("  forced")]
 odds = math.prod(float(row[-4].rstrip("%")) / 100 for row in rows)
 assert f"{odds:.2%}" == "0.23%", rows
 

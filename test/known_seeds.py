@@ -6,11 +6,10 @@ them again. A new toolchain can do it too, since its random choices and its ln, 
 aren't promised to stay the same.
 """
 import hashlib
-import os
-import subprocess
-from pathlib import Path
 
-TABLE = Path(__file__).parent / "../src/golden/table.txt"
+from support import PROJECT, run_program, write_table
+
+TABLE = PROJECT / "src/golden/table.txt"
 
 # Each run's arguments, and the first half of its output's SHA-256.
 RUNS = {
@@ -27,10 +26,9 @@ TIMED_RUNS = {
     "A -n 5000 -s 7 -p 1,-2,30 --detector 1,5": "ca8cb26fadf67df58fe2295645d21d0b",
 }
 
-Path("timed").write_text(TABLE.read_text() + LIFETIMES)
-for table, runs in [(TABLE, RUNS), ("timed", TIMED_RUNS)]:
+timed = write_table(TABLE.read_text() + LIFETIMES)
+for table, runs in [(TABLE, RUNS), (timed, TIMED_RUNS)]:
     for arguments, expected in runs.items():
-        command = [os.environ["PROGRAM"], table, *arguments.split(), "-f", "jsonl"]
-        events = subprocess.run(command, check=True, capture_output=True).stdout
+        events = run_program(table, *arguments.split(), "-f", "jsonl").stdout
         digest = hashlib.sha256(events).hexdigest()[:32]
         assert digest == expected, f"the events of {table} {arguments} changed"

@@ -8,33 +8,19 @@ import os
 import random
 import signal
 import subprocess
-import tempfile
-import time
 from concurrent.futures import ThreadPoolExecutor
 from contextlib import ExitStack, contextmanager
 from pathlib import Path
 
-# One decay of A would take far longer than this test, and the events of a have no decay at all.
-TABLE = Path("crowd").resolve()
-TABLE.write_text("particle A 5000\nparticle a 1\ndecay A 1" + " a" * 2000)
-COMMAND = [os.environ["PROGRAM"], TABLE]
+from support import CROWD, PROGRAM, new_folder, run_program, wait_until, write_table
+
+TABLE = write_table(CROWD)
+COMMAND = [PROGRAM, TABLE]
 EVENT = "event 1\na  m=1  E=1  p=(0, 0, 0)\n\n"
-
-
-def new_folder():
-    return Path(tempfile.mkdtemp(dir="."))
 
 
 def names_in(folder):
     return set(os.listdir(folder))
-
-
-def wait_until(condition):
-    deadline = time.monotonic() + 20
-    while not (result := condition()):
-        assert time.monotonic() < deadline, "the run never began to save"
-        time.sleep(0.001)
-    return result
 
 
 def locked_files(run, folder):
@@ -54,7 +40,7 @@ def saving(out):
     folder = out.resolve().parent
     with subprocess.Popen([*COMMAND, "A", "-o", out]) as run:
         try:
-            [name] = wait_until(lambda: locked_files(run, folder))
+            [name] = wait_until(lambda: locked_files(run, folder), "the run never began to save")
             run.send_signal(signal.SIGSTOP)
             yield name
         finally:
@@ -71,8 +57,7 @@ def kill_overlapping(out, count):
 
 
 def complete(out):
-    result = subprocess.run([*COMMAND, "a", "-o", out], capture_output=True)
-    assert (result.returncode, result.stderr) == (0, b""), result
+    assert run_program(TABLE, "a", "-o", out).stderr == b""
     assert out.read_text() == EVENT
 
 
@@ -96,7 +81,7 @@ def check_link_and_bare_name():
     expect_names(folder, ["ev"])
 
     kill_overlapping(link, 3)
-    subprocess.run([*COMMAND, "a", "-o", "ev"], cwd=folder, capture_output=True, check=True)
+    run_program(TABLE, "a", "-o", "ev", cwd=folder)
     expect_names(folder, ["ev"])
 
 
@@ -160,7 +145,7 @@ def check_slow_exit():
         command = [*COMMAND, "a", "-n", "3000000", "-o", folder / "ev"]
         with subprocess.Popen(command, stdout=subprocess.DEVNULL) as run:
             try:
-                wait_until(lambda: last not in names_in(folder))
+                wait_until(lambda: last not in names_in(folder), "a killed run's file stayed")
                 run.send_signal(signal.SIGSTOP)
                 assert "ev" not in names_in(folder)
                 exiting.close()

@@ -1,10 +1,10 @@
 #!/usr/bin/env python3
 """Checks the built program's JSON events in exact arithmetic, on hard tables and on large ones."""
 import json
-import os
 import re
-import subprocess
 from fractions import Fraction
+
+from support import run_program, write_table
 
 CASCADE = """
 particle top 172.5
@@ -99,10 +99,8 @@ def check_run(table, start, momentum, count, with_trees=True):
         else:
             channels.setdefault(name, []).append(daughters)
 
-    with open("table", "w") as file:
-        file.write("\n".join(table))
-    command = [os.environ["PROGRAM"], "table", start, "-p", momentum, "-n", str(count)]
-    subprocess.run([*command, "-f", "jsonl", "-o", "events"], check=True, capture_output=True)
+    arguments = [write_table("\n".join(table)), start, "-p", momentum, "-n", str(count)]
+    run_program(*arguments, "-f", "jsonl", "-o", "events")
     with open("events") as file:
         records = [json.loads(line, parse_int=read_int) for line in file]
 
@@ -115,7 +113,7 @@ def check_run(table, start, momentum, count, with_trees=True):
             check_flights(particles, masses, lifetimes)
 
     if with_trees:
-        check_trees(subprocess.run(command, check=True, capture_output=True).stdout.decode(), events)
+        check_trees(run_program(*arguments).stdout.decode(), events)
 
 
 def read_int(text):

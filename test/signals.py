@@ -5,21 +5,20 @@ import resource
 import select
 import signal
 import subprocess
-import tempfile
 import time
 from contextlib import contextmanager
-from pathlib import Path
+
+from support import CROWD, MESONS, PROGRAM, new_folder, wait_until, write_table
 
 BATCH_SIGNALS = [signal.SIGXCPU, signal.SIGUSR1, signal.SIGUSR2]
 SIGNALS = [signal.SIGINT, signal.SIGTERM, signal.SIGHUP, *BATCH_SIGNALS]
-SAMPLE = [Path(__file__).parent / "../examples/mesons.txt", "B0", "-p", "0,0,50", "-f", "jsonl"]
+SAMPLE = [MESONS, "B0", "-p", "0,0,50", "-f", "jsonl"]
 ENDLESS = SAMPLE + ["-n", "100000000"]
 OLD = b"the events of an earlier run\n"
 
-# One decay of A would take far longer than this test, and the events of a have no decay at all.
-Path("crowd").write_text("particle A 5000\nparticle a 1\ndecay A 1" + " a" * 2000)
-SLOW = ["crowd", "A", "-n", "100"]
-STABLE = ["crowd", "a", "-n", "100000000"]
+TABLE = write_table(CROWD)
+SLOW = [TABLE, "A", "-n", "100"]
+STABLE = [TABLE, "a", "-n", "100000000"]
 
 resource.setrlimit(resource.RLIMIT_CORE, (0, 0))  # SIGXCPU would dump core.
 
@@ -30,7 +29,7 @@ def running(arguments, ignored=(), stdout=subprocess.PIPE):
         for each in SIGNALS:
             signal.signal(each, signal.SIG_IGN if each in ignored else signal.SIG_DFL)
 
-    command = [os.environ["PROGRAM"], *arguments]
+    command = [PROGRAM, *arguments]
     streams = dict(stdout=stdout, stderr=subprocess.PIPE)
     with subprocess.Popen(command, preexec_fn=set_signals, **streams) as run:
         try:
@@ -39,22 +38,12 @@ def running(arguments, ignored=(), stdout=subprocess.PIPE):
             run.kill()
 
 
-def new_folder(files):
-    folder = Path(tempfile.mkdtemp(dir="."))
-    for name, contents in files.items():
-        (folder / name).write_bytes(contents)
-    return folder
-
-
 def files_in(folder):
     return {path.name: path.read_bytes() for path in folder.iterdir()}
 
 
 def wait_for_hidden_file(folder):
-    deadline = time.monotonic() + 20
-    while not any(name.startswith(".") for name in os.listdir(folder)):
-        assert time.monotonic() < deadline, "the run never began to save"
-        time.sleep(0.001)
+    wait_until(lambda: any(folder.glob(".*")), "the run never began to save")
 
 
 def wait_until_full(pipe):
@@ -63,11 +52,11 @@ def wait_until_full(pipe):
 
 
 def send_until_exit(run, sent):
-    deadline = time.monotonic() + 20
-    while run.poll() is None:
-        assert time.monotonic() < deadline, "the run never ended"
-        run.send_signal(sent)
-        time.sleep(0.001)
+    def has_ended_after_signal():
+        run.send_signal(sent)  # This does nothing once the run has ended.
+        return run.poll() is not None
+
+    wait_until(has_ended_after_signal, "the run never ended")
 
 
 def expect_quiet_stop(run, sent):
@@ -78,7 +67,7 @@ def expect_quiet_stop(run, sent):
 
 # Returns the file, the summary and the duration of a run that's left alone.
 def undisturbed(arguments):
-    folder, start = new_folder({}), time.monotonic()
+    folder, start = new_folder(), time.monotonic()
     with running(arguments + ["-o", folder / "ev"]) as run:
         summary, _ = run.communicate()
     assert run.returncode == 0
@@ -107,7 +96,7 @@ def check_cpu_limit():
 
 
 def check_save_through_link(sent, files):
-    folder, link = new_folder(files), new_folder({}) / "link"
+    folder, link = new_folder(files), new_folder() / "link"
     link.symlink_to(folder.resolve() / "ev")
     with running(ENDLESS + ["-o", link]) as run:
         wait_for_hidden_file(folder)
@@ -125,7 +114,7 @@ def check_save_over_stdout(sent):
 
 
 def check_repeated_signal(sent):
-    folder = new_folder({})
+    folder = new_folder()
     with running(SLOW + ["-o", folder / "ev"]) as run:
         wait_for_hidden_file(folder)
         send_until_exit(run, sent)
@@ -171,7 +160,7 @@ def check_ignored_signal(sent):
 
 # The run is sent all that it ignores first, so it would end by one of those if it heeded any.
 def check_only_heeded_signal(sent):
-    folder, ignored = new_folder({}), set(SIGNALS) - {sent}
+    folder, ignored = new_folder(), set(SIGNALS) - {sent}
     with running(SLOW + ["-o", folder / "ev"], ignored=ignored) as run:
         wait_for_hidden_file(folder)
         for each in ignored:
@@ -188,7 +177,7 @@ def check_unread_stdout(sent, options):
 
 
 def check_unread_named_pipe(sent):
-    pipe = new_folder({}) / "pipe"
+    pipe = new_folder() / "pipe"
     os.mkfifo(pipe)
     with running(ENDLESS + ["-o", pipe]) as run:
         time.sleep(0.1)  # It waits for a reader to open the pipe.

@@ -3,33 +3,29 @@
 import os
 import socket
 import subprocess
-import tempfile
 from pathlib import Path
 
-TABLE = Path(__file__).parent / "../examples/mesons.txt"
-COMMAND = [os.environ["PROGRAM"], TABLE, "B0", "-n", "3", "-f", "jsonl"]
+from support import MESONS, PROGRAM, new_folder, run_program, write_table
 
-
-def run(options, stdout):
-    return subprocess.run(COMMAND + options, stdout=stdout, stderr=subprocess.PIPE, check=True)
+SAMPLE = [MESONS, "B0", "-n", "3", "-f", "jsonl"]
 
 
 # Each of these gives the program one kind of standard output, and returns what both streams got.
 def into_pipe(options):
-    result = run(options, subprocess.PIPE)
+    result = run_program(*SAMPLE, *options)
     return result.stdout, result.stderr
 
 
 def into_file(options):
     with open("printed", "wb") as file:
-        result = run(options, file)
+        result = run_program(*SAMPLE, *options, stdout=file)
     return Path("printed").read_bytes(), result.stderr
 
 
 def into_socket(options):
     ours, theirs = socket.socketpair()
     with theirs:
-        result = run(options, theirs)
+        result = run_program(*SAMPLE, *options, stdout=theirs)
     return ours.makefile("rb").read(), result.stderr
 
 
@@ -51,9 +47,8 @@ for into in [into_pipe, into_file, into_socket]:
 assert into_file(["-o", "printed"]) == (EVENTS, SUMMARY)
 
 # The simulated machine can't write events to standard error, so this case is here.
-Path("photon").write_text("particle A 5\nparticle g 0\ndecay A 1 g g\nlifetime g 1e25\n")
-arguments = "photon g -p 3,0,4 -n 2 -s -7 --detector 1,1 -o /dev/stderr".split()
-result = subprocess.run([COMMAND[0], *arguments], capture_output=True, check=True)
+table = write_table("particle A 5\nparticle g 0\ndecay A 1 g g\nlifetime g 1e25\n")
+result = run_program(table, *"g -p 3,0,4 -n 2 -s -7 --detector 1,1 -o /dev/stderr".split())
 assert result.stdout == (
     b"2 events of g, seed -7\n\nparticle  count  per event\ng             2     1.0000  stable\n"
 )
@@ -66,11 +61,10 @@ REFUSAL = b"decay: --out would replace the file that the summary is going to\n"
 
 def check_redirected(setup, out, redirection, is_refused):
     """Either the run is refused and says so in run.txt, or both its outputs can be read."""
-    folder = Path(tempfile.mkdtemp(dir=".")).resolve()
-    (folder / "run.txt").touch()
+    folder = new_folder({"run.txt": b""}).resolve()
     before = (folder / "run.txt").stat()
     line = f'{setup}; "$@" -o {out} {redirection}'
-    code = subprocess.run(["sh", "-c", line, "sh", *COMMAND], cwd=folder).returncode
+    code = subprocess.run(["sh", "-c", line, "sh", PROGRAM, *SAMPLE], cwd=folder).returncode
     assert code == (2 if is_refused else 0), f"{line} gave {code}"
 
     files = [path.read_bytes() for path in folder.iterdir() if not path.is_symlink()]
@@ -99,5 +93,4 @@ check_redirected("ln run.txt twin", "run.txt", "> twin 2>&1", is_refused=False)
 check_redirected("ln run.txt twin", "run.txt", "> run.txt 2> twin", is_refused=False)
 check_redirected("ln run.txt twin; exec > twin 2>&1; rm twin", "run.txt", "", is_refused=True)
 
-null = subprocess.DEVNULL
-subprocess.run(COMMAND + ["-o", "/dev/null"], stdout=null, stderr=null, check=True)
+run_program(*SAMPLE, "-o", "/dev/null", stdout=subprocess.DEVNULL, stderr=subprocess.DEVNULL)
