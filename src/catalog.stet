@@ -52,6 +52,18 @@ pub fn Channel.final_state(self) -> List<Size> { @daughters.sorted() }
 
 pub fn Species.is_stable(self) -> Bool { @channels.is_empty() }
 
+// Returns the positions of the other channels that have the forced one's daughters.
+pub fn Species.repeats_of_forced(self) -> Set<Size> {
+  forced = @forced else return Set()
+  state = @channels[forced].final_state()
+  var repeats = Set<Size>()
+  for at, channel in @channels {
+    if at != forced and channel.final_state() == state { repeats.add(at) }
+  }
+
+  repeats
+}
+
 pub fn Catalog.find(self, name: Str) -> Size? { @species.find_where(each => each.name == name) }
 
 // Gives the names with a space between them, as in "pi+ pi-".

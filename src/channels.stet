@@ -42,6 +42,13 @@ pub fn released_energy(catalog: Catalog, parent: Species, channel: Channel) -> E
   Exact { units: try parent.mass.units.checked_sub(daughters_mass(catalog, channel).units) }
 }
 
+// A channel is closed if its daughters outweigh the parent, whatever its fraction.
+pub fn is_closed(catalog: Catalog, parent: Species, channel: Channel) -> Bool {
+  claim result == outweighs(catalog, channel, parent)
+
+  released_energy(catalog, parent, channel) is none
+}
+
 // It has all the channels that can happen and no others, once each. They're at the table's
 // fractions, except that a forced one is at 1.
 pub spec fn Menu.is_for(self, catalog: Catalog, parent: Species) -> Bool {
@@ -62,26 +69,34 @@ pub fn Menu.of(catalog: Catalog, parent: Species) -> Menu {
   claim result.is_for(catalog, parent)
 
   at = parent.forced else return Menu.unforced(catalog, parent)
-  if released_energy(catalog, parent, parent.channels[at]) is none {
-    return Menu { channels: [], fractions: [] }
-  }
+  if is_closed(catalog, parent, parent.channels[at]) { return Menu { channels: [], fractions: [] } }
 
   // It's still drawn, as a table's only channel would be, so that a seed gives the same events.
   Menu { channels: [at], fractions: [1.0] }
 }
 
 // Returns the menu that the table alone gives, whether or not the particle is forced.
-pub fn Menu.unforced(catalog: Catalog, parent: Species) -> Menu {
+fn Menu.unforced(catalog: Catalog, parent: Species) -> Menu {
   claim result.is_for(catalog, Species { ..parent, forced: none })
 
   var channels = List<Size>(), fractions = List<F64>()
   for at, channel in parent.channels {
-    if channel.fraction.is_zero() or released_energy(catalog, parent, channel) is none { continue }
+    if channel.fraction.is_zero() or is_closed(catalog, parent, channel) { continue }
     channels.push(at)
     fractions.push(channel.rounded_fraction)
   }
 
   Menu { channels, fractions }
+}
+
+// Returns each channel's odds by the table alone, which are 0 if it can't happen. These are the
+// summary's "expected", by which a user normalizes a forced sample.
+pub fn unforced_odds(catalog: Catalog, parent: Species) -> List<F64> {
+  menu = Menu.unforced(catalog, parent)
+  var odds = parent.channels.map(_ => 0.0), total = 0.0
+  for fraction in menu.fractions { total += fraction }
+  for i, at in menu.channels { odds[at] = menu.fractions[i] / total }
+  odds
 }
 
 // Returns a position in the menu, with odds in proportion to the fractions.

@@ -42,3 +42,16 @@ test "a forced channel that's closed leaves no channel" {
   expect menu_for("0.3", ["1 b b", "1 b c"], forced: 1).channels == [1]
   expect menu_for("0.29999999999999999999999999", ["1 b b", "1 b c"], forced: 1).channels.is_empty()
 }
+
+test "the unforced odds are shared among the open channels, whether or not one is forced" {
+  var catalog = catalogs.parse("""
+    particle A 1
+    particle g 0
+    decay A 3 g g
+    decay A 9 A A
+    decay A 0 g g
+    decay A 1 g g g
+    """)
+  if each(false, true) { catalog.force(0, each(0..4)) }
+  expect unforced_odds(catalog, catalog.species[0]) == [0.75, 0.0, 0.0, 0.25]
+}

@@ -115,7 +115,7 @@ fn why_excluded(catalog: Catalog, parent: Species, at: Size) -> Text {
   channel = parent.channels[at]
   reason = if parent.forced is some(forced) and forced != at {
     "another channel is forced"
-  } else if channels.released_energy(catalog, parent, channel) is none {
+  } else if channels.is_closed(catalog, parent, channel) {
     "the daughters weigh {channels.daughters_mass(catalog, channel)}"
   } else {
     "the fraction is 0"

@@ -1,7 +1,7 @@
 // Counts the particles and decays in a run's events.
 import printf
 import unicode
-import ./channels { Menu }
+import ./channels
 import ./event { Event }
 import ./motion
 import ./plan { Plan }
@@ -66,16 +66,12 @@ pub fn Summary.report(self, plan: Plan, seed: Int) -> Text {
 
 fn Summary.channel_rows(self, plan: Plan, id: Size) -> List<List<Text>> {
   species = plan.catalog.species[id]
-  menu = Menu.unforced(plan.catalog, species)  // These odds are what normalize a forced sample.
-  var expected = species.channels.map(_ => 0.0), total = 0.0
-  for fraction in menu.fractions { total += fraction }
-  for i, at in menu.channels { expected[at] = menu.fractions[i] / total }
-
+  expected = channels.unforced_odds(plan.catalog, species)
+  repeats = species.repeats_of_forced()
   decayed = @decays[id].sum()
-  forced_state = species.forced.map(at => species.channels[at].final_state())
   var rows = List<List<Text>>()
   for at, channel in species.channels {
-    is_closed = channels.released_energy(plan.catalog, species, channel) is none
+    is_closed = channels.is_closed(plan.catalog, species, channel)
     count = @decays[id][at]
     var row: List<Text> = [
       "{species.name} -> {plan.catalog.names(channel.daughters)}",
@@ -84,12 +80,8 @@ fn Summary.channel_rows(self, plan: Plan, id: Size) -> List<List<Text>> {
       if decayed == 0 { "-" } else { percent(F64(count) / F64(decayed)) },
       "{count}",
     ]
-    if species.forced == at {
-      row.push("forced")
-    } else if forced_state is some(state) and channel.final_state() == state {
-      row.push("same daughters")
-    }
-
+    if species.forced == at { row.push("forced") }
+    if repeats.has(at) { row.push("same daughters") }
     rows.push(row)
   }
 
