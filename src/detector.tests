@@ -22,7 +22,7 @@ fn cascade_event(seed: Int) -> Event {
   events.generate(plan_for(cascade), vec3(3.0, -4.0, 12.0), seed, 7)
 }
 
-// A plain model, from the ticket's words. It finds a decay's place from its daughters' origin.
+// A plain model, from README.md's rule. It finds a decay's place from its daughters' origin.
 fn would_escape(detector: Detector, whole: Event, at: Size) -> Bool {
   whole.particles.any(other => {
     Point { x, y, z, .. } = other.origin

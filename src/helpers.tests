@@ -2,18 +2,24 @@
 //
 // The statistical checks are given fixed seeds, so they never fail on one run and pass on the next.
 // A fair sample fails any one of them about once in 10,000 seeds.
-import ./catalog as catalogs
+import ./catalog as catalogs { Catalog }
 import ./plan { Plan }
 
-// A semicolon separates the table's lines, and the run starts with its first particle.
-pub fn plan_for(lines: Str) -> Plan { Plan(catalogs.parse(lines.replace(";", "\n")), 0) }
+// A particle's name, and the position of the channel that it's forced to take.
+pub type Forced = (Str, Size)
 
-// The same, with the particle of this name forced to take the channel at this position.
-pub fn forced_plan_for(lines: Str, name: Str, channel: Size) -> Plan {
+// A semicolon separates the table's lines.
+pub fn catalog_for(lines: Str, forced: Forced? = none) -> Catalog {
   var catalog = catalogs.parse(lines.replace(";", "\n"))
-  catalog.force(catalog.find(name) else panic("the table has no such particle"), channel)
-  Plan(catalog, 0)
+  if forced is some((name, channel)) {
+    catalog.force(catalog.find(name) else panic("the table has no such particle"), channel)
+  }
+
+  catalog
 }
+
+// The run starts with the table's first particle.
+pub fn plan_for(lines: Str, forced: Forced? = none) -> Plan { Plan(catalog_for(lines, forced), 0) }
 
 // Checks that the values are spread evenly from 0 to 1, by Kolmogorov and Smirnov's test.
 pub fn expect_uniform(values: [F64]) {

@@ -1,10 +1,10 @@
 import random { Rng }
 import ./catalog as catalogs
+import ./helpers { Forced, catalog_for }
 
 // Returns what stands in the way of a run that starts with A. A semicolon separates the lines.
-fn obstacle(lines: Str, forced: Size? = none) -> Text {
-  var catalog = catalogs.parse("particle A 10; particle g 0; {lines}".replace(";", "\n"))
-  if forced is some(at) { catalog.force(0, at) }
+fn obstacle(lines: Str, forced: Forced? = none) -> Text {
+  catalog = catalog_for("particle A 10; particle g 0; {lines}", forced)
   _ = Plan(catalog, 0) catch e { return e.describe(catalog) }
   "none"
 }
@@ -46,7 +46,7 @@ test "a chain that could go round for ever is refused" {
 }
 
 test "a forced channel that's closed is refused, though another is open" {
-  expect obstacle("particle B 6; decay A 1 B g; decay A 1 B B", forced: 1) == """
+  expect obstacle("particle B 6; decay A 1 B g; decay A 1 B B", forced: ("A", 1)) == """
     no decay channel remains for A, whose mass is 10
       A -> B g: another channel is forced
       A -> B B: the daughters weigh 12
@@ -57,8 +57,10 @@ test "forcing can avoid an obstacle, or lead to one" {
   trouble = each("decay B 1 B B", "decay B 1 B g", "particle Z 0; decay B 1 Z g; decay Z 1 g g")
   refused = obstacle("particle B 6; decay A 1 B g; {trouble}")
   expect refused != "none"
-  expect obstacle("particle B 6; decay A 0 g g; decay A 1 B g; {trouble}", forced: 0) == "none"
-  expect obstacle("particle B 6; decay A 1 g g; decay A 0 B g; {trouble}", forced: 1) == refused
+  expect obstacle("particle B 6; decay A 0 g g; decay A 1 B g; {trouble}", forced: ("A", 0))
+    == "none"
+  expect obstacle("particle B 6; decay A 1 g g; decay A 0 B g; {trouble}", forced: ("A", 1))
+    == refused
 }
 
 // A plain model of a table. Its particles are named 0, 1 and so on, and a run starts with 0.

@@ -4,7 +4,7 @@ import math { tau }
 import vectors { Vec3, Vec4, vec3 }
 import ./catalog as catalogs
 import ./event as events { Event }
-import ./helpers { expect_share, expect_uniform, forced_plan_for, plan_for }
+import ./helpers { expect_share, expect_uniform, plan_for }
 import ./plan { Plan }
 
 const mesons: [u8] = embed "../examples/mesons.txt"
@@ -50,7 +50,7 @@ test "a forced particle takes its channel in every generation, and the others ke
     decay A 2 B C; decay A 5 X B; decay A 3 C C; decay X 1 B B; decay X 3 C g
     decay B 1 g g; decay B 0 C C; decay B 3 C g; decay C 4 g g; decay C 1 g g g
     """
-  plan = forced_plan_for(table, "B", 1)
+  plan = plan_for(table, forced: ("B", 1))
   run = sample(plan, 10_000)
   expect_odds(plan, run, "B", [0.0, 1.0, 0.0])
   expect_odds(plan, run, "A", [2.0, 5.0, 3.0])

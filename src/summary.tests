@@ -1,6 +1,6 @@
 import vectors { Vec3, vec3 }
 import ./event as events { Decay, Particle }
-import ./helpers { forced_plan_for, plan_for }
+import ./helpers { plan_for }
 import ./motion { Motion }
 
 // Returns the report's lines, with one space between columns.
@@ -91,7 +91,7 @@ test "escaped particles are counted, and left out of their channels' shares" {
 
 // Returns the channels' rows after ten events, in which A is forced to take its second channel.
 fn forced_rows(decays: Str) -> List<Text> {
-  plan = forced_plan_for("particle A 5; particle b 1; particle g 0; {decays}", "A", 1)
+  plan = plan_for("particle A 5; particle b 1; particle g 0; {decays}", forced: ("A", 1))
   var summary = Summary(plan)
   for number in 1..=10 { summary.add(events.generate(plan, Vec3.zero(), 1, number)) }
   rows_of(summary, plan).filter(row => row.starts_with("A ->"))
@@ -107,18 +107,28 @@ test "a forced channel is marked, and what's expected is still the table's odds"
 }
 
 // With so few daughters to choose from, lines often repeat each other. Three of c are too heavy.
-type Daughter = a | b | c
-type Line { fraction: u8, first: Daughter, second: Daughter, third: Daughter? }
+const parent_mass = 5
 
-fn Line.names(self) -> List<Text> {
-  var names: List<Text> = [@first.name, @second.name]
-  if @third is some(third) { names.push(third.name) }
-  names
+table Daughter | mass: Int {
+  a            | 0
+  b            | 1
+  c            | 2
 }
 
-// Returns the same number for two lists if, and only if, they have as many of each daughter.
-fn tally_of(names: [Text]) -> Int {
-  names.sum(name => if name == "a" { 1 } else if name == "b" { 10 } else { 100 })
+type Line { fraction: u8, first: Daughter, second: Daughter, third: Daughter? }
+
+fn Line.daughters(self) -> List<Daughter> {
+  var daughters: List<Daughter> = [@first, @second]
+  if @third is some(third) { daughters.push(third) }
+  daughters
+}
+
+fn Line.is_closed(self) -> Bool { @daughters().sum(daughter => daughter.mass) > parent_mass }
+
+fn Line.count_of(self, kind: Daughter) -> Int { @daughters().count(daughter => daughter == kind) }
+
+fn Line.has_daughters_of(self, other: Line) -> Bool {
+  Daughter.all.all(kind => @count_of(kind) == other.count_of(kind))
 }
 
 test "the marked rows add up to the unforced odds of the forced daughters" (
@@ -126,29 +136,29 @@ test "the marked rows add up to the unforced odds of the forced daughters" (
   chosen: Line,
   after: [Line; 8],
 ) {
-  wanted = tally_of(chosen.names())
-  if wanted == 300 { return }  // A closed channel can't be forced.
+  if chosen.is_closed() { return }  // A closed channel can't be forced.
 
   var lines: List<Line> = copy before[..]
   lines.push(chosen)
   lines.extend(after)
-  var table = "particle A 5; particle a 0; particle b 1; particle c 2", matching = 0.0, open = 0.0
+  var table = "particle A {parent_mass}", matching = 0.0, open = 0.0
+  for daughter in Daughter.all { table.add("; particle {daughter.name} {daughter.mass}") }
   for line in lines {
-    table.add("; decay A {line.fraction} {line.names().join(" ")}")
-    if tally_of(line.names()) == wanted { matching += F64(line.fraction) }
-    if tally_of(line.names()) != 300 { open += F64(line.fraction) }
+    table.add("; decay A {line.fraction} {line.daughters().map(each => each.name).join(" ")}")
+    if line.has_daughters_of(chosen) { matching += F64(line.fraction) }
+    if not line.is_closed() { open += F64(line.fraction) }
   }
 
-  plan = forced_plan_for(table, "A", before.size)
+  plan = plan_for(table, forced: ("A", before.size))
   var summary = Summary(plan), marked_percent = 0.0
   summary.add(events.generate(plan, Vec3.zero(), 1, 1))
   rows = rows_of(summary, plan).filter(row => row.starts_with("A ->"))
   for at, line in lines {
     is_marked = rows[at].ends_with(if at == before.size { " forced" } else { " same daughters" })
-    expect is_marked == (tally_of(line.names()) == wanted)
+    expect is_marked == line.has_daughters_of(chosen)
     if not is_marked { continue }
 
-    expected = rows[at].words().list()[3 + line.names().size]
+    expected = rows[at].words().list()[3 + line.daughters().size]
     marked_percent += expected.trim_suffix("%").to_float() else panic("it's a percentage")
   }
 

@@ -1,3 +1,5 @@
+import ./helpers { expect_share }
+
 test "the momenta that the Particle Data Group lists, in MeV" {
   muon_and_neutrino = Pair { first: 105.6583755, second: 0.0 }
   expect muon_and_neutrino.momentum(139.57039 - 105.6583755).to_fixed(2) == "29.79"
@@ -28,5 +30,5 @@ test "no direction is favored" {
     counts[Int(5.0 + 5.0 * random_direction(edit rng).dot(axis))] += 1
   }
 
-  expect counts.all(count => (count - 2000).abs() < 170)  // That's four standard deviations.
+  for count in counts { expect_share(count, 20_000, 0.1) }
 }
