@@ -1,5 +1,6 @@
 // How long a particle lives, and how far it gets in that time.
 import random { Rng }
+import ./exponential
 import ./motion { Motion }
 
 // A time and a place in the laboratory, in the lifetimes' unit of length.
@@ -7,11 +8,9 @@ pub data Point { ct: F64, x: F64, y: F64, z: F64 }
 
 pub const starting_point = Point { ct: 0.0, x: 0.0, y: 0.0, z: 0.0 }
 
-// Draws from the exponential distribution. It takes one random number even if the mean is 0, so
-// that one particle's lifetime has no effect on another's proper time.
-pub fn draw_proper_time(mean: F64, edit rng: Rng) -> F64 {
-  mean * (1.0 - rng.float()).ln().abs()  // A minus sign would turn ln 1 into -0.
-}
+// It takes one random number even if the mean is 0, so that one particle's lifetime has no effect
+// on another's proper time.
+pub fn draw_proper_time(mean: F64, edit rng: Rng) -> F64 { mean * exponential.draw(edit rng) }
 
 // This is README.md's formula, so it's kept apart from the code's.
 pub spec fn end_of_flight(origin: Point, lived: F64, motion: Motion) -> Point {

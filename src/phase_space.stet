@@ -10,6 +10,7 @@
 import math { pi, tau }
 import random { Rng }
 import vectors { Vec3 }
+import ./exponential
 import ./motion { Motion }
 import ./stopping { never_stop }
 import ./two_body { Pair, random_direction }
@@ -126,10 +127,8 @@ fn draw_kinetic_energy(mass: F64, temperature: F64, edit rng: Rng) -> F64 {
   odds_of_shape_two = temperature / (temperature + (0.5 * pi * mass * temperature).sqrt())
   loop {
     share = if rng.chance(odds_of_shape_two) { 1.0 } else { (tau * rng.float()).cos().powi(2) }
-    kinetic = temperature * (draw_exponential(edit rng) + share * draw_exponential(edit rng))
+    kinetic = temperature * (exponential.draw(edit rng) + share * exponential.draw(edit rng))
     envelope = kinetic + (2.0 * mass * kinetic).sqrt()
     if rng.float() * envelope < (kinetic * (kinetic + 2.0 * mass)).sqrt() { return kinetic }
   }
 }
-
-fn draw_exponential(edit rng: Rng) -> F64 { -(1.0 - rng.float()).ln() }
