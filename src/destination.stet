@@ -6,6 +6,7 @@
 import cli
 import file_details
 import io
+import ./checkpoints { never_stop }
 import ./failure { Failure }
 import ./hidden_files
 import ./stopping { Stopped }
@@ -91,7 +92,7 @@ pub fn Destination.write_events(
 // A run that writes a file stops at a checkpoint, so that it can remove any hidden file. A stream
 // leaves nothing behind and may block forever on its reader, so a signal has to end that at once.
 fn Target.with_clean_stop(self, write: fn(fn() fails Stopped) fails io.Error | Stopped) {
-  if @is_file { stopping.at_checkpoints(write) } else { write(stopping.never_stop) }
+  if @is_file { stopping.at_checkpoints(write) } else { write(never_stop) }
 }
 
 fn events_failure(error: io.Error) -> Failure {

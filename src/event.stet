@@ -3,10 +3,10 @@ import random { Rng }
 import vectors { Vec3 }
 import ./catalog { Catalog }
 import ./channels { Menu }
+import ./checkpoints { never_stop }
 import ./flight { Point, draw_proper_time, starting_point }
 import ./motion { Motion }
 import ./plan { Plan }
-import ./stopping { never_stop }
 
 // Room for this many particles saves most events from moving their list as it grows.
 const usual_size = 16

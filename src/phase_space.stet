@@ -10,9 +10,9 @@
 import math { pi, tau }
 import random { Rng }
 import vectors { Vec3 }
+import ./checkpoints { never_stop }
 import ./exponential
 import ./motion { Motion }
-import ./stopping { never_stop }
 import ./two_body { Pair, random_direction }
 
 pub type PhaseSpace {

@@ -25,9 +25,6 @@ pub fn at_checkpoints<E>(work: fn(fn() fails Stopped) fails E | Stopped) {
   })
 }
 
-// The checkpoint for work that has nothing to clean up.
-pub fn never_stop() {}
-
 fn stop_if_signaled(queue: SignalQueue) {
   if queue.next(wait: 0s) is some(signal) { fail Stopped { signal } }
 }
