@@ -45,30 +45,40 @@ pub fn generate<E>(
   number: Int,
   checkpoint: fn() fails E = never_stop,
 ) -> Event uses nothing {
+  // The event is a tree, which grows from the particle and the momentum that were asked for. The
+  // claims after these three are in the order of the rules in NOTES.md.
   claim if succeeds {
     result.particles.size > 0 and result.particles[0].species == plan.start
   }
 
   claim if succeeds { result.particles[0].motion.momentum == momentum }
-  claim if succeeds {
-    every particle in result.particles { has_its_mass(plan.catalog, particle) }
-  }
-
-  claim if succeeds {
-    every particle in result.particles { is_finished(plan.catalog, result.particles, particle) }
-  }
-
-  claim if succeeds {
-    every particle in result.particles { obeys_forcing(plan.catalog, particle) }
-  }
-
   claim if succeeds { is_tree(result.particles) }
 
-  // This holds because `decay` checks each one, and panics if it's off.
+  // Energy and momentum balance, because `decay` checks each one and panics if it's off.
   claim if succeeds {
     every particle in result.particles { is_conserved(result.particles, particle) }
   }
 
+  // Every particle keeps its mass.
+  claim if succeeds {
+    every particle in result.particles { has_its_mass(plan.catalog, particle) }
+  }
+
+  // No closed channel is chosen, and every chain goes on until only stable particles are left.
+  claim if succeeds {
+    every particle in result.particles { is_finished(plan.catalog, result.particles, particle) }
+  }
+
+  // Channels keep their odds. Each decay is drawn once, so none is thrown away and tried again.
+  claim if succeeds {
+    decay.calls.size == result.particles.count(particle => particle.decay is not none)
+  }
+
+  // A seed repeats its events. The stream is started once, from this seed and this number.
+  claim random.stream.calls.size == 1
+  claim before random.stream(its_seed, index) { its_seed == seed and index == number }
+
+  // The first particle begins at the origin, and daughters begin where their parent decayed.
   claim if succeeds {
     result.particles[0].origin == Point { ct: 0.0, x: 0.0, y: 0.0, z: 0.0 }
   }
@@ -77,20 +87,17 @@ pub fn generate<E>(
     every particle in result.particles { begins_at_its_vertex(result.particles, particle) }
   }
 
+  // Only a detector lets a particle escape.
   claim if succeeds {
     every particle in result.particles { not particle.has_escaped }
   }
 
-  // Every channel and momentum is settled before the first proper time is drawn.
+  // Lifetimes change no channel or momentum. Those are settled before any proper time is drawn.
   claim before decay(_, _, _, _, _) { draw_proper_time never called }
 
-  // The stream is started once, from this seed and this number.
-  claim random.stream.calls.size == 1
-  claim before random.stream(its_seed, index) { its_seed == seed and index == number }
-
-  // Each decay is drawn once, so none is thrown away and tried again.
+  // A forced particle never decays by any other channel.
   claim if succeeds {
-    decay.calls.size == result.particles.count(particle => particle.decay is not none)
+    every particle in result.particles { obeys_forcing(plan.catalog, particle) }
   }
 
   var rng = random.stream(seed, number)
