@@ -48,8 +48,4 @@
 - A particle that's declared twice is an error. A channel that's listed twice counts as two.
 - "same daughters" goes by a line's own daughters, and not by what they decay to.
 - The summary lists only the particles that appeared, with all of their channels.
-- `--out` replaces its file all at once, and may not name the table. It replaces only that one name,
-  so the summary may go to another hard link of the file.
-- An `--out` that's a symbolic link to the file that has standard output or error is a stream.
 - A run removes killed runs' hidden files before its first event, so they go even if it's then stopped.
-- A hidden file is known by its exact name, so a file of mine that I give that name is taken for one.

@@ -1,83 +1,177 @@
 # decay
 
-Simulates chains of particle decays from your table of masses and branching fractions, and writes
-each event's tree, in the laboratory's frame, and a summary of counts. Given lifetimes, it says where
-each decay happens, and which particles escape a detector. Spin is ignored.
+This command makes simulated particle decays for a physicist to analyze. You give it a table of masses
+and decay channels, a starting particle and its momentum. It follows the chain of decays until only
+stable particles are left, and writes each such event as a tree, followed by a summary of counts.
+
+It can also say where each decay happens and which particles escape a detector, and it can force a
+rare chain. It ignores spin.
+
+## Simulating decays
+
+First build the command, from the top of this project.
 
     stet build -o tmp/decay
-    tmp/decay examples/mesons.txt B0 --momentum 0,0,50
-    tmp/decay examples/mesons.txt B0 -p 0,0,50 -n 100000 --seed 7 -f jsonl -o tmp/events.jsonl
 
-| Option | Meaning | Default |
-|-|-|-|
-| `-p`, `--momentum PX,PY,PZ` | the starting particle's momentum | `0,0,0` |
-| `-n`, `--events N` | how many events | 1 |
-| `-s`, `--seed N` | an integer. Give each independent sample its own | 1 |
-| `--detector R,Z` | the radius and half-length of a cylinder that particles can escape from | none |
-| `--force "PARENT -> DAUGHTER DAUGHTER..."` | a channel that every PARENT takes. Give it once for each parent | none |
-| `-f`, `--format NAME` | `tree` to read, or `jsonl` to analyze | `tree` |
-| `-o`, `--out FILE` | where the events go. `/dev/null` leaves just the summary | standard output |
-
-The summary goes to standard error, or to standard output if `--out` sends the events elsewhere. The
-exit code is 1 if a chain couldn't be finished, as when no channel remains, 2 for a bad table or
-option, and 3 if the output couldn't be written.
-
-If saving the events would replace the file that the summary is going to, as in
-`-o run.txt > run.txt 2>&1`, the run exits with 2 before any event, and the message is in that file.
-To have both in one file, leave out `-o` and write `> run.txt 2>&1`. Don't write
-`> run.txt 2> run.txt`, which has the shell put the summary over the first events.
-
-A particle's "per event" figure has four decimals from 0.01 up, five from 0.001 up, and so on, going
-by the figure before it's rounded. So 20 in a million events reads `0.0000200`.
-
-Seeds that are less than 1e10 apart give separate samples, of up to a billion events each. Seeds that
-are further apart nearly always do too, but a rare pair gives the same events under other numbers.
-
-## Stopping a run
-
-Ctrl-C, SIGTERM, SIGHUP, SIGXCPU, SIGUSR1 or SIGUSR2 ends a run by that same signal, with no summary if
-it's unfinished. The `--out` file is as it was, or whole if it had just been completed, and nothing is
-left beside it. A signal that the run was started to ignore, as `nohup` does with SIGHUP, stays
-ignored. Only Linux's /proc says whether SIGUSR1 and SIGUSR2 are ignored, so on a system without it,
-those two leave the hidden file that's described below.
-
-A file that the shell opened, as with `> ev.txt` or `-o /dev/fd/3`, is a stream, and a stop may leave
-it unfinished.
-
-With the sample table, a run stops within a second, unless the disk needs longer to free the events
-so far. That takes as long as `rm` would, which was 0.2 s for 500 MB and 2.4 s for 7.5 GB.
-
-SIGKILL (`kill -9`) can't be caught. It doesn't harm the `--out` file, but it leaves the events so far
-beside it, in a hidden `.NAME.….saving~` that grows by 100 MB or more for each second of the run. So
-can any other fatal signal, such as Ctrl-\\, a crash or a power cut. Remove that file yourself, or run
-again with the same `--out`.
-
-A run that completes `--out FILE` removes the hidden files of all the runs for that FILE that were
-killed before it began. It leaves those of runs that are still going, those for other names, and your
-own files. It passes over any that it can't remove, and so over all of them if it can't list the folder
-or the disk has no locks.
-
-## The table
+Then write a table. This one is in examples/kaon.txt, and its masses are in GeV. It says that a K0S
+decays to two charged pions about 69% of the time, and otherwise to two neutral ones, which each decay
+to two photons. A particle with no `decay` line is stable.
 
     # particle NAME MASS
+    particle K0S   0.497611
+    particle pi+   0.13957039
+    particle pi-   0.13957039
     particle pi0   0.1349768
-    particle e+    0.00051099895
-    particle e-    0.00051099895
     particle gamma 0
 
     # decay PARENT FRACTION DAUGHTER DAUGHTER...
-    decay pi0 0.98823  gamma gamma
-    decay pi0 1.174e-2 e+ e- gamma
+    decay K0S 0.692 pi+ pi-
+    decay K0S 0.307 pi0 pi0
+    decay pi0 1     gamma gamma
 
-    # lifetime NAME CTAU
-    lifetime pi0 2.5e-5
+This command simulates two events, each of a K0S that has a momentum of 2 GeV along z.
 
-Lines may come in any order. A particle with no `decay` line is stable. Fractions are relative, and
-needn't add up to 1. Use any one unit for masses and momenta, with c = 1. A number may be up to 1e25,
-with up to 60 decimal places. Masses are compared exactly as written, so 0.3 can decay to 0.1 and 0.2.
+    tmp/decay examples/kaon.txt K0S --momentum 0,0,2 --events 2 --seed 3
 
-CTAU is c times the mean proper lifetime, in any one unit of length. A particle may have one
-`lifetime` line, and without it decays where it's made. A stable particle's lifetime is unused.
+It prints the two events, and then their summary.
+
+    event 1
+    K0S  m=0.497611  E=2.060974698369924  p=(0, 0, 2)
+    ├─ pi+  m=0.13957039  E=1.257292094442653  p=(-0.012664685294565284, -0.19768539060871476, 1.2337194207231688)
+    └─ pi-  m=0.13957039  E=0.8036826039272709  p=(0.012664685294565284, 0.19768539060871476, 0.7662805792768311)
+
+    event 2
+    K0S  m=0.497611  E=2.060974698369924  p=(0, 0, 2)
+    ├─ pi0  m=0.1349768  E=0.33495555898829366  p=(-0.0565394041183661, -0.10267275542319457, 0.2832632892463639)
+    │  ├─ gamma  m=0  E=0.16864968604247654  p=(0.03347836110856958, -0.03314423929360628, 0.16193633113467246)
+    │  └─ gamma  m=0  E=0.1663058729458171  p=(-0.09001776522693569, -0.0695285161295883, 0.12132695811169145)
+    └─ pi0  m=0.1349768  E=1.7260191393816304  p=(0.0565394041183661, 0.10267275542319457, 1.716736710753636)
+       ├─ gamma  m=0  E=1.5353389347826287  p=(0.018741305494541664, 0.11930454033579872, 1.5305818615098905)
+       └─ gamma  m=0  E=0.1906802045990014  p=(0.03779809862382444, -0.016631784912604152, 0.18615484924374534)
+
+    2 events of K0S, seed 3
+
+    particle  count  per event
+    K0S           2     1.0000  decays
+    pi+           1     0.5000  stable
+    pi-           1     0.5000  stable
+    pi0           2     1.0000  decays
+    gamma         4     2.0000  stable
+
+    channel             fraction  expected  observed  count
+    K0S -> pi+ pi-         0.692   69.269%       50%      1
+    K0S -> pi0 pi0         0.307   30.731%       50%      1
+    pi0 -> gamma gamma         1      100%      100%      2
+
+    worst four-momentum imbalance: 1.3e-16 of the parent's energy
+
+Each line of a tree gives a particle's mass, energy and momentum in the laboratory's frame, and its
+daughters are below it. In the summary, "fraction" is the table's number, "expected" is the channel's
+odds, and "observed" is the share of its parent's decays that took it. A channel whose daughters
+outweigh the parent is never taken, and its "expected" reads `closed`.
+
+For a real sample, ask for more events and save them as JSON. This uses a larger table, of B0 decays.
+
+    tmp/decay examples/mesons.txt B0 -p 0,0,50 -n 100000 --seed 7 -f jsonl -o tmp/events.jsonl
+
+| Option | What it does | Default |
+|-|-|-|
+| `-p`, `--momentum PX,PY,PZ` | It sets the starting particle's momentum. | `0,0,0` |
+| `-n`, `--events N` | It sets the number of events. | 1 |
+| `-s`, `--seed N` | The same integer gives the same events, so give each independent sample its own. | 1 |
+| `--detector R,Z` | It lets particles [escape](#the-detector) from a cylinder of this radius and half-length. | none |
+| `--force "PARENT -> DAUGHTER DAUGHTER..."` | It makes every PARENT [take this channel](#forcing-a-chain). Give it once for each parent. | none |
+| `-f`, `--format NAME` | Choose `tree` to read the events, or `jsonl` to analyze them. | `tree` |
+| `-o`, `--out FILE` | It sends the events to this file. `/dev/null` leaves just the summary. | standard output |
+
+The exit code is 1 if a chain couldn't be finished, as when no channel remains, 2 for a bad table or
+option, and 3 if the output couldn't be written.
+
+## What's proved, and what's only tested
+
+The proofs are about events as the program holds them. Reading your table and options, and writing
+out the events and the summary, are only tested. So is that a good table gives events at all.
+
+These things are proved of every event that's generated, before any detector.
+- No decay has daughters that outweigh the parent, even if you force it.
+- A forced particle always decays by its forced channel. Forcing one particle changes nothing else in
+  the table. That `--force` picks the line that you named is only tested.
+- A particle that isn't forced picks its channel by one random draw, weighted by the table's
+  fractions. That draw has each channel that its mass allows, apart from any with a fraction of 0.
+  That the draw is fair is only tested.
+- Every chain ends in stable particles, and each decay has exactly the daughters of its channel.
+- The event is a tree. Every particle but the first comes from one decay, and names that parent.
+- Every particle's mass field is its table mass, rounded to a float, at any speed. Its E² − p² is that
+  mass squared, to within 2e-15 × E² + 1e-50. That's too loose to tell you the mass once E is some 1e7
+  times the mass, or if the mass is below 1e-25.
+- The starting particle begins at (0, 0, 0, 0). If the table has lifetimes, every daughter begins
+  exactly where its parent's [flight](#flight) ends, as floats give it, and not before its parent was
+  made. The size of that rounding is only tested.
+- Channels and momenta are drawn first, and adding the proper times and origins changes none of them.
+  That they'd be the same with other lifetimes is only tested.
+
+These are proved of what a detector sees of an event, with x² + y² and R² worked out in floats.
+- Every decay that's left is inside it. A particle that's left has escaped if, and only if, its decay
+  would be outside, and then it has no daughters.
+- What's left is a tree from the same starting particle. Each particle keeps its name, energy,
+  momentum and origin, and unless it escaped, its channel, proper time and daughters. That the list
+  keeps its order, and that `--detector` is applied to every event, are only tested.
+
+These are proved of a run.
+- Events are generated in order from 1, with none skipped or repeated. That you get as many as you
+  asked for is only tested.
+- Each event starts one random stream, from your seed and its own number. No clock or file affects it,
+  and a signal can only abandon it. That all of its draws come from that stream is only tested.
+- If you're told that a particle has no channel left, it really has none. A starting particle that has
+  none left is always refused. For a forced particle, only its forced channel counts.
+- A run only succeeds if writing its events and its summary gave no error. That you can then read
+  both is only tested.
+- There's no summary if writing the events failed.
+
+The balance of energy and momentum isn't proved, but is checked at every decay as the program runs.
+Energy and each component of momentum have to balance to within 1e-12 of the parent's energy in the
+laboratory, or the program stops. It's proved that every decay in an event has passed this check, but
+not that the check will pass, and its sums are only tested. The summary gives the worst case, which is
+usually below 1e-15. Once a parent's energy is 1e12 times its mass, the check is too coarse to see the
+daughters' sideways motion.
+
+These things are only tested.
+- The table and the options are read correctly, and a number is rounded to the nearest float.
+- Channels are taken at their odds, in whole events and in every generation.
+- Forcing gives the same events as deleting the parent's other lines, whatever the fraction.
+- The summary's figures are right, including the "expected" odds that normalize a forced sample, and
+  the right rows are marked `same daughters`. A particle that appeared never shows as zero per event.
+- Daughters favor no direction, plane or handedness in their parent's frame.
+- Boosts and phase space agree with known spectra and angles, and with the method of Raubold and Lynch.
+- Proper times are exponential, with the table's means.
+- Channels, directions and times are independent, within an event, between events and between seeds.
+  A few chosen seeds share no event, and the [safe range of seeds](#seeds) was worked out by hand.
+- A seed repeats its events, and known seeds give the first version's, to the last digit.
+- A run is refused if its chain could reach a particle with no channel left, a massless parent or a
+  cycle. Any other chain gets finished.
+- E² − p² is right at the smallest energies too.
+- The events and the summary are written as this page says, and go where it says, with its exit codes.
+- A signal ends a run as this page says, and a run removes the right hidden files. Both are tried on
+  the built program.
+
+The statistical tests have fixed seeds, and mostly 4,000 to 10,000 events. They'd notice a bias of a
+few percent, and could miss a smaller one.
+
+## The table
+
+A table has three kinds of line, which may come in any order.
+
+    particle NAME MASS
+    decay PARENT FRACTION DAUGHTER DAUGHTER...
+    lifetime NAME CTAU
+
+Fractions are relative, and needn't add up to 1. Use any one unit for masses and momenta, with c = 1.
+A number may have an exponent, as 1.174e-2 does. It may be up to 1e25, with up to 60 decimal places.
+Masses are compared exactly as written, so 0.3 can decay to 0.1 and 0.2.
+
+CTAU is c times the mean proper lifetime, in any one unit of length, as in `lifetime pi0 2.5e-5`,
+which is in mm. A particle may have one `lifetime` line, and without it decays where it's made. A
+stable particle's lifetime is unused.
 
 A `#` begins a comment, even inside a word. The file is UTF-8, and its lines end in LF or CR LF. Any
 other line break, such as CR alone, is refused. The last line needs no line break, so a table that
@@ -94,8 +188,18 @@ Both formats give every digit of a 64-bit float. Near light speed, take the mass
 E² − p² is only good to about 1e-15 of E², so it says nothing once E is some 1e7 times the mass.
 
 Three or more daughters are spread evenly over Lorentz-invariant phase space, and events are
-unweighted. The sample table runs at about 100,000 events a second. A decay's cost grows as the cube
-of its number of daughters, to a few milliseconds for 20 and about half a second for 100.
+unweighted. examples/mesons.txt runs at about 100,000 events a second. A decay's cost grows as the
+cube of its number of daughters, to a few milliseconds for 20 and about half a second for 100.
+
+## The summary
+
+A particle's "per event" figure has four decimals from 0.01 up, five from 0.001 up, and so on, going
+by the figure before it's rounded. So 20 in a million events reads `0.0000200`.
+
+## Seeds
+
+Seeds that are less than 1e10 apart give separate samples, of up to a billion events each. Seeds that
+are further apart nearly always do too, but a rare pair gives the same events under other numbers.
 
 ## Flight
 
@@ -120,8 +224,8 @@ so detectors can be compared event by event. The rest keep their order, and ids 
 in the list. The summary covers only what was written. A channel's "observed" is its share of the
 particles that did decay, or `-` if none did.
 
-The second sample table has lifetimes in mm. Here over a quarter of the K0S leave a detector that's
-1 m across and 2 m long.
+The table in this example has lifetimes in mm. Over a quarter of the K0S leave a detector that's 1 m
+across and 2 m long.
 
     tmp/decay examples/mesons_with_lifetimes.txt B0 -p 0,0,50 -n 100000 --detector 500,1000 -o /dev/null
 
@@ -183,73 +287,40 @@ If the parent has other lines with the forced daughters, in any order, their row
 Take a row's factor once for each time that it's used in the event, so twice for two forced pi0. If
 that number varies from event to event, so does the product, which is then each event's own weight.
 
-## What's proved, checked and tested
+## Where the output goes
 
-The proofs are about events as the program holds them. Reading your table and options, and writing
-out the events and the summary, are only tested. So is that a good table gives events at all.
+The summary goes to standard error, or to standard output if `--out` sends the events elsewhere.
 
-Proved of every event that's generated, before any detector:
-- No decay has daughters that outweigh the parent, even if you force it.
-- A forced particle always decays by its forced channel. Forcing one particle changes nothing else in
-  the table. That `--force` picks the line that you named is only tested.
-- A particle that isn't forced picks its channel by one random draw, weighted by the table's
-  fractions. That draw has each channel that its mass allows, apart from any with a fraction of 0.
-  That the draw is fair is only tested.
-- Every chain ends in stable particles, and each decay has exactly the daughters of its channel.
-- The event is a tree. Every particle but the first comes from one decay, and names that parent.
-- Every particle's mass field is its table mass, rounded to a float, at any speed. Its E² − p² is that
-  mass squared, to within 2e-15 × E² + 1e-50. That's too loose to tell you the mass once E is some 1e7
-  times the mass, or if the mass is below 1e-25.
-- The starting particle begins at (0, 0, 0, 0). If the table has lifetimes, every daughter begins
-  exactly at its parent's origin plus s × (E, px, py, pz) / mass, as floats give it, and not before
-  its parent was made. The size of that rounding is only tested.
-- Channels and momenta are drawn first, and adding the proper times and origins changes none of them.
-  That they'd be the same with other lifetimes is only tested.
+`--out` replaces its file all at once, and may not name the table. It replaces only that one name, so
+the summary may go to another hard link of the file. A symbolic link to the file that has standard
+output or error is written as a stream, and nothing is replaced.
 
-Proved of what a detector sees of an event, with x² + y² and R² worked out in floats:
-- Every decay that's left is inside it. A particle that's left has escaped if, and only if, its decay
-  would be outside, and then it has no daughters.
-- What's left is a tree from the same starting particle. Each particle keeps its name, energy,
-  momentum and origin, and unless it escaped, its channel, proper time and daughters. That the list
-  keeps its order, and that `--detector` is applied to every event, are only tested.
+If saving the events would replace the file that the summary is going to, as in
+`-o run.txt > run.txt 2>&1`, the run exits with 2 before any event, and the message is in that file.
+To have both in one file, leave out `-o` and write `> run.txt 2>&1`. Don't write
+`> run.txt 2> run.txt`, which has the shell put the summary over the first events.
 
-Proved of a run:
-- Events are generated in order from 1, with none skipped or repeated. That you get as many as you
-  asked for is only tested.
-- Each event starts one random stream, from your seed and its own number. No clock or file affects it,
-  and a signal can only abandon it. That all of its draws come from that stream is only tested.
-- If you're told that a particle has no channel left, it really has none. A starting particle that has
-  none left is always refused. For a forced particle, only its forced channel counts.
-- A run only succeeds if writing its events and its summary gave no error. That you can then read
-  both is only tested.
-- There's no summary if writing the events failed.
+## Stopping a run
 
-Checked at run time, on every decay: energy and each component of momentum balance to within 1e-12
-of the parent's energy in the laboratory. If they didn't, the program would stop. It's proved that
-every decay in an event has passed this check, but not that the check will pass, and its sums are
-only tested. The summary gives the worst case, which is usually below 1e-15. Once a parent's energy
-is 1e12 times its mass, the check is too coarse to see the daughters' sideways motion.
+Ctrl-C, SIGTERM, SIGHUP, SIGXCPU, SIGUSR1 or SIGUSR2 ends a run by that same signal, with no summary if
+it's unfinished. The `--out` file is as it was, or whole if it had just been completed, and nothing is
+left beside it. A signal that the run was started to ignore, as `nohup` does with SIGHUP, stays
+ignored. Only Linux's /proc says whether SIGUSR1 and SIGUSR2 are ignored, so on a system without it,
+those two leave the hidden file that's described below.
 
-Only tested:
-- reading the table and the options, and that a number is rounded to the nearest float
-- that channels are taken at their odds, in whole events and in every generation
-- that forcing gives the same events as deleting the parent's other lines, whatever the fraction
-- the summary's figures, including the "expected" odds that normalize a forced sample, and which
-  rows are marked `same daughters`
-- that daughters favor no direction, plane or handedness in their parent's frame
-- boosts and phase space, against known spectra and angles, and the method of Raubold and Lynch
-- that proper times are exponential, with the table's means
-- that channels, directions and times are independent, within an event, between events and between
-  seeds, and that a few chosen seeds share no event. The safe range of seeds above was worked out by
-  hand.
-- that a seed repeats its events, and that known seeds give the first version's, to the last digit
-- that a run is refused if its chain could reach a particle with no channel left, a massless parent or
-  a cycle, and that any other chain gets finished
-- E² − p² at the smallest energies
-- what's written for the events and the summary, where each goes, and the exit codes
-- that a particle that appeared never shows as zero per event
-- how a signal ends a run, and what that leaves, on the built program
-- which hidden files a run removes, on the built program
+A file that the shell opened, as with `> ev.txt` or `-o /dev/fd/3`, is a stream, and a stop may leave
+it unfinished.
 
-The statistical tests have fixed seeds, and mostly 4,000 to 10,000 events. They'd notice a bias of a
-few percent, and could miss a smaller one.
+With examples/mesons.txt, a run stops within a second, unless the disk needs longer to free the events
+so far. That takes as long as `rm` would, which was 0.2 s for 500 MB and 2.4 s for 7.5 GB.
+
+SIGKILL (`kill -9`) can't be caught. It doesn't harm the `--out` file, but it leaves the events so far
+beside it, in a hidden `.NAME.….saving~` that grows by 100 MB or more for each second of the run. So
+can any other fatal signal, such as Ctrl-\\, a crash or a power cut. Remove that file yourself, or run
+again with the same `--out`.
+
+A run that completes `--out FILE` removes the hidden files of all the runs for that FILE that were
+killed before it began. It leaves those of runs that are still going, those for other names, and your
+own files. It passes over any that it can't remove, and so over all of them if it can't list the folder
+or the disk has no locks. A hidden file is known by its exact name, so if you give a file of yours
+that very name, it's taken for one.
