@@ -112,7 +112,7 @@ fn run(options: Options) {
   // An unfinished run has no summary.
   claim before Summary.report(_, _, _) { io.save_or_print returned _ }
 
-  // Of several faults, the user is told of the first: an option, the table, the chain, or `--out`.
+  // Only the first fault is reported, so the order of these steps is the order of the refusals.
   momentum = parse_momentum(options.momentum)
   detector = if options.detector is some(text) { parse_detector(text) } else { none }
   has_detector = detector is not none
