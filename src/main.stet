@@ -14,6 +14,7 @@ import ./failure { Failure }
 import ./forcing
 import ./output
 import ./plan { Plan }
+import ./stopping
 import ./summary { Summary }
 
 // Simulates chains of particle decays. Each line of TABLE has one of these forms:
@@ -145,7 +146,7 @@ fn main() -> u8 {
       :bad_input(message) => report(2, message)
       :write_failed(message) => report(3, message)
       :stopped(signal) => {
-        Signals.exit_with_signal(signal)
+        stopping.end_by(signal)
         signal.exit_code()
       }
     }

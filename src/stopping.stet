@@ -8,6 +8,9 @@ pub data Stopped { signal: SignalKind }
 // A look at the queue costs more than a small step of the work does.
 const checkpoints_per_look = 1024
 
+// How long a stop waits for the system to notice a CPU limit. Linux takes 10 ms or less.
+const cpu_limit_patience = 500ms
+
 // Runs `work` with the signals held back. It has to call its checkpoint often, which fails soon
 // after a signal comes. If the work finishes first, this call fails instead.
 //
@@ -27,6 +30,27 @@ pub fn at_checkpoints<E>(work: fn(fn() fails Stopped) fails E | Stopped) {
 
 fn stop_if_signaled(queue: SignalQueue) {
   if queue.next(wait: 0s) is some(signal) { fail Stopped { signal } }
+}
+
+// Has the program end by this signal, at the latest when `main` returns.
+pub fn end_by(signal: SignalKind) {
+  Signals.exit_with_signal(signal)
+  if signal == :xcpu { run_into_cpu_limit() }
+}
+
+// `exit_with_signal` alone loses a race about once in 700 stops on a busy machine, and then exits
+// with code 152. It sends SIGXCPU again, which the runtime's own signal thread may take first. The
+// other five signals dump no core, so Linux ends the program before that thread can take them.
+//
+// So this has the system send SIGXCPU while `main` is still running, and that thread ends the
+// program. Sending it ourselves would need `ProcessControl.signal`, which can reach any process.
+fn run_into_cpu_limit() {
+  :ok(_, hard) = Process.resource_limit(:cpu) else return
+  if ProcessControl.set_resource_limit(:cpu, 0, hard) is :failed(_) { return }
+
+  // The limit is only checked while the program is running, so a sleep won't do.
+  start = Clock.monotonic()
+  while Clock.monotonic() - start < cpu_limit_patience {}
 }
 
 // Leaves out any signal that the program was started to ignore, as by nohup or a script's `&`,

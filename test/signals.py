@@ -1,5 +1,6 @@
 #!/usr/bin/env python3
 """Stops the built program with signals, and checks how it ends and what it leaves."""
+import multiprocessing
 import os
 import resource
 import select
@@ -141,6 +142,22 @@ def check_any_moment(sent):
         (folder / "ev").unlink()
 
 
+def stop_one_run(sent):
+    folder = new_folder()
+    with running(ENDLESS + ["-o", folder / "ev"]) as run:
+        wait_for_hidden_file(folder)
+        run.send_signal(sent)
+        assert run.communicate(timeout=20) == (b"", b""), sent.name
+    assert run.returncode == -sent, f"{sent.name} ended it with {run.returncode}"
+    folder.rmdir()  # This fails unless it's empty.
+
+
+# See `run_into_cpu_limit` in src/stopping.stet. Without it, a few of these runs exit with 152.
+def check_many_stops(sent):
+    with multiprocessing.get_context("fork").Pool(4) as pool:
+        pool.map(stop_one_run, [sent] * 5000)
+
+
 # nohup starts a run with SIGHUP ignored, and a script's `&` does the same for Ctrl-C.
 def check_ignored_signal(sent):
     arguments = SAMPLE + ["-n", "5000"]
@@ -213,3 +230,5 @@ for sent in SIGNALS:
     check_any_moment(sent)
     check_ignored_signal(sent)
     check_only_heeded_signal(sent)
+
+check_many_stops(signal.SIGXCPU)
